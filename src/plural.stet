@@ -69,3 +69,130 @@ fn evaluate(clauses: [Clause], count: Count) -> Category {
 
   chosen.category
 }
+
+// A count that has this category.
+pub data Example { category: Category, count: Count }
+
+// A plural rule that's known to be sound. `examples` has the smallest count of each category that
+// the rule can produce.
+pub type Rule { pub readonly clauses: List<Clause>, pub readonly examples: List<Example> }
+  // No count has two categories.
+  claim every count: Count, a: Category, b: Category {
+    if assigns(@clauses, count, a) and assigns(@clauses, count, b) { a == b }
+  }
+  // Each example is true, and every category that any count has is among them.
+  claim every example in @examples { assigns(@clauses, example.count, example.category) }
+  claim every count: Count, category: Category {
+    if assigns(@clauses, count, category) {
+      any example in @examples { example.category == category }
+    }
+  }
+
+// Fails if any count at all would have two categories.
+pub fn Rule.new(clauses: [Clause]) -> Rule {
+  claim if succeeds { result.clauses == clauses }
+  claim if fails Ambiguous { count, first, second } {
+    first != second and assigns(clauses, count, first) and assigns(clauses, count, second)
+  }
+
+  cycle = find_cycle(clauses)
+  var examples = List<Example>()
+  for count in 0..cycle.start + cycle.length {
+    invariant every example in examples { assigns(clauses, example.count, example.category) }
+    invariant every done in 0..count { is_settled(clauses, examples, done) }
+
+    category = evaluate(clauses, count)
+    if not examples.any(example => example.category == category) {
+      examples.push(Example { category, count })
+    }
+  }
+
+  prove every count: Count { is_settled(clauses, examples, count) } by {
+    repeats(clauses, cycle, count)
+  }
+
+  Rule { clauses, examples }
+}
+
+// The count has only one category, and there's an example of it.
+spec fn is_settled(clauses: [Clause], examples: [Example], count: Int) -> Bool {
+  any example in examples {
+    every category: Category {
+      assigns(clauses, count, category) == (category == example.category)
+    }
+  }
+}
+
+// Returns the smallest count that has the category, or none if the rule never produces it.
+pub fn Rule.example(self, category: Category) -> Count? {
+  claim if result is some(count) { assigns(@clauses, count, category) }
+  claim if result is none {
+    every count: Count { not assigns(@clauses, count, category) }
+  }
+
+  @examples.first_where(example => example.category == category)?.count
+}
+
+// From `start` on, a rule repeats itself every `length` counts.
+type CycleLength = Int where it is 1 | 10 | 100 | 1_000 | 10_000 | 100_000 | 1_000_000
+type CycleStart = Int where 0 <= it <= largest_number + 1
+data Cycle { start: CycleStart, length: CycleLength }
+
+// A remainder repeats with any larger power of ten, and a test of the count itself stops changing
+// after its highest span.
+spec fn follows(relation: Relation, cycle: Cycle) -> Bool {
+  if relation.modulus is some(modulus) {
+    modulus <= cycle.length
+  } else {
+    every span in relation.spans { span.high < cycle.start }
+  }
+}
+
+fn find_cycle(clauses: [Clause]) -> Cycle {
+  claim every clause in clauses {
+    every relation in clause.relations { follows(relation, result) }
+  }
+
+  var cycle = Cycle { start: 0, length: 1 }
+  for clause in clauses {
+    for relation in clause.relations {
+      if relation.modulus is some(modulus) {
+        cycle.length = max(cycle.length, modulus)
+      } else {
+        for span in relation.spans { cycle.start = max(cycle.start, span.high + 1) }
+      }
+    }
+  }
+
+  cycle
+}
+
+// The count in or before the first cycle that stands for this one.
+spec fn folded(count: Int, cycle: Cycle) -> Int {
+  if count < cycle.start { count } else { cycle.start + (count - cycle.start) % cycle.length }
+}
+
+proof fn relation_repeats(relation: Relation, cycle: Cycle, count: Int) {
+  require count >= 0, follows(relation, cycle)
+  claim satisfies(count, relation) == satisfies(folded(count, cycle), relation)
+}
+
+proof fn repeats(clauses: [Clause], cycle: Cycle, count: Int) {
+  require count >= 0
+  require every clause in clauses {
+    every relation in clause.relations { follows(relation, cycle) }
+  }
+
+  claim 0 <= folded(count, cycle) < cycle.start + cycle.length
+  claim every category: Category {
+    assigns(clauses, count, category) == assigns(clauses, folded(count, cycle), category)
+  }
+
+  prove every clause in clauses {
+    every relation in clause.relations {
+      satisfies(count, relation) == satisfies(folded(count, cycle), relation)
+    }
+  } by {
+    relation_repeats(relation, cycle, count)
+  }
+}

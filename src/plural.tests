@@ -38,3 +38,23 @@ test "clauses may overlap only if they agree" {
     second: :few,
   }
 }
+
+test "a rule knows the first count of each category, and Polish has no other" {
+  rule = Rule(polish())
+  expect Category.all.map(category => rule.example(category)) == [none, 1, none, 2, 0, none]
+}
+
+test "a category that no count reaches isn't produced" {
+  rule = Rule([clause(:few, [among(3, 3, 10), among(24, 24, 100)])])
+  expect rule.examples == [Example { category: :other, count: 0 }]
+}
+
+test "a category is found even at the far end of the scan" {
+  rule = Rule([clause(:many, [outside(0, largest_number), among(0, 0, 1_000_000)])])
+  expect rule.example(:many) == 2_000_000
+}
+
+test "an overlap is refused, with the first count that shows it" {
+  clauses = [clause(:one, [among(1, 1, 10), outside(0, 500)]), clause(:few, [among(11, 11, 100)])]
+  expect Rule(clauses) fails Ambiguous { count: 511, first: :one, second: :few }
+}
