@@ -1,0 +1,42 @@
+// Finds the placeholders in a message's text. One is written {name:type}, and {{ and }} are braces.
+import scan
+
+pub data Placeholder { name: Text, type_name: Text }
+
+pub Placeholder is Shown {
+  fn text(self) -> Text { "\{{@name}:{@type_name}}" }
+}
+
+pub type Reading = found(List<Placeholder>) | malformed(reason: Text)
+
+const braces = ascii_set(`{}`)
+
+// Lists each placeholder once, in the order that they first appear.
+pub fn find(text: Str) -> Reading {
+  var input = scan.new(text), found = Set<Placeholder>()
+  loop {
+    _ = input.eat_until_one_of(braces)
+    if input.is_at_end() { return :found(found.keys()) }
+    if input.eat(`{{`) or input.eat(`}}`) { continue }
+    if not input.eat(`{`) {
+      return :malformed(`a } closes nothing; write }} for a brace`)
+    }
+
+    inside = input.eat_until_one_of(braces)
+    if not input.eat(`}`) { return :malformed(`a { isn't closed; write {{ for a brace`) }
+
+    placeholder = parse(inside) else return :malformed("\{{inside}} should be \{name:type}")
+    found.add(placeholder)
+  }
+}
+
+fn parse(inside: Str) -> Placeholder? {
+  (name, some(type_name)) = inside.cut(':') else return none
+  if not is_name(name.trim()) or not is_name(type_name.trim()) { return none }
+  Placeholder { name: name.trim(), type_name: type_name.trim() }
+}
+
+// Any script is allowed, so that a name that was translated by mistake is reported as just that.
+fn is_name(word: Str) -> Bool {
+  not word.is_empty() and not word.chars.any(c => c == ':' or c.is_space())
+}
