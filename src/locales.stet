@@ -1,0 +1,109 @@
+// One locale's messages, and the reader of its file:
+//
+//     # A comment
+//     @plural one: n = 1
+//     app.title = Photo Album
+//     inbox.unread[one] = {count:int} unread message
+//     inbox.unread[other] = {count:int} unread messages
+import ./known_rules
+import ./placeholders
+import ./plural { Category, Rule }
+import ./rule_syntax
+
+// One line of a message. It has no category unless it's a plural form.
+pub data Form { category: Category?, text: Text, placeholders: placeholders.Reading, line: Int }
+
+// A message's forms are kept as they were written, even if one is repeated, for the check to judge.
+pub data Locale { name: Text, rule: Rule, messages: Map<Text, List<Form>> }
+
+// `line` is none if the mistake is about the whole file.
+pub data Mistake { line: Int?, reason: Text }
+pub data BadFile { mistakes: List<Mistake> }
+
+data BadLine { reason: Text }
+
+pub fn Locale.forms(self, key: Str) -> [Form] {
+  from self
+
+  if @messages.get(key) is some(forms) { forms } else { [] }
+}
+
+// Fails with all of the file's mistakes, so that they can be fixed together.
+pub fn parse(name: Str, contents: [u8]) -> Locale fails BadFile {
+  var draft = Draft {}, mistakes = List<Mistake>(), line = 0
+  for bytes in (contents.strip_prefix("\u{feff}") else contents).split('\n') {
+    line += 1
+    draft.add_line(bytes, line) catch e { mistakes.push(Mistake { line, reason: e.reason }) }
+  }
+
+  rule = if draft.has_rule_line { take draft.rule } else { built_in_rule(name) }
+  if rule is none and not draft.has_rule_line {
+    reason = "no plural rule is built in for {name}; add a line such as \"@plural one: n = 1\""
+    mistakes.push(Mistake { line: none, reason })
+  }
+
+  if mistakes.is_empty() and take rule is some(sound) {
+    return Locale { name, rule: sound, messages: take draft.messages }
+  }
+
+  fail BadFile { mistakes }
+}
+
+fn built_in_rule(locale: Str) -> Rule? {
+  rule_syntax.parse(try known_rules.for_locale(locale)) catch e {
+    panic("a built-in rule is wrong: {e.reason}")
+  }
+}
+
+// What has been read so far. After a bad @plural line, `has_rule_line` is set but `rule` isn't.
+type Draft {
+  has_rule_line: Bool = false,
+  rule: Rule? = none,
+  messages: Map<Text, List<Form>> = Map(),
+}
+
+fn Draft.add_line(edit self, bytes: [u8], line: Int) {
+  text = bytes.trim().utf8() else fail BadLine { reason: "this line isn't UTF-8" }
+  if text.is_empty() or text.starts_with("#") { return }
+  if text.starts_with("@") { @add_rule(text) } else { @add_form(text, line) }
+}
+
+fn Draft.add_rule(edit self, text: Str) {
+  if text.words().first() != "@plural" { fail BadLine { reason: "only @plural may start with @" } }
+
+  if @has_rule_line {
+    fail BadLine { reason: "the file already has a @plural line" }
+  }
+
+  @has_rule_line = true
+  @rule = rule_syntax.parse(text.trim_prefix("@plural")) catch e {
+    fail BadLine { reason: "bad plural rule: {e.reason}" }
+  }
+}
+
+fn Draft.add_form(edit self, entry: Str, line: Int) {
+  (label, some(rest)) = entry.cut('=') else fail BadLine { reason: "expected KEY = TEXT" }
+  (key, suffix) = label.trim().cut('[')
+  if not is_key(key) {
+    fail BadLine { reason: "expected a key, with no spaces or brackets" }
+  }
+
+  category: Category? = if suffix is some(bracketed) { parse_category(bracketed) } else { none }
+  text = rest.trim()
+  form = Form { category, text, placeholders: placeholders.find(text), line }
+  @messages.get_or_insert(key, []).push(form)
+}
+
+// An invisible character would make two different keys look the same.
+fn is_key(key: Str) -> Bool {
+  not key.is_empty() and not key.chars.any(c => c == ']' or c.is_space() or c.is_unsafe_to_print())
+}
+
+// Reads what follows the opening bracket.
+fn parse_category(text: Str) -> Category {
+  if text.strip_suffix("]") is some(name) and Category.from_name(name) is some(category) {
+    return category
+  }
+
+  fail BadLine { reason: "expected [zero], [one], [two], [few], [many] or [other] after the key" }
+}

@@ -1,0 +1,55 @@
+fn mistakes(name: Str, contents: [u8]) -> List<Text> {
+  _ = parse(name, contents) catch e {
+    return e.mistakes.map(m => if m.line is some(line) { "{line}: {m.reason}" } else { m.reason })
+  }
+
+  []
+}
+
+test "a file has comments, plain messages and plural forms" {
+  locale = parse("en", "# Hello\n\n a.b = x = y # z \nn[one]=1\nempty =\nn[other] = 2\nn[one] = 3")
+  expect locale.messages.keys() == ["a.b", "n", "empty"]
+  expect locale.forms("a.b")
+    == [Form { category: none, text: "x = y # z", placeholders: :found([]), line: 3 }]
+  expect locale.forms("n").map(form => form.category) == [:one, :other, :one]
+  expect locale.forms("n").map(form => form.line) == [4, 6, 7]
+  expect locale.forms("absent").is_empty()
+}
+
+test "a file saved on Windows reads the same" {
+  expect parse("en", "\u{feff}a = x\r\nb = y\r\n").messages == parse("en", "a = x\nb = y").messages
+}
+
+test "a file's own rule replaces the built-in one" {
+  expect parse("ru", "").rule.example(:few) == 2
+  expect parse(each("ru", "tlh"), "a = x\n@plural few: n = 7").rule.example(:few) == 7
+}
+
+test "every bad line is reported" {
+  text = "a\n= x\na b = x\na[few = x\na[several] = x\na[one]b = x\n@locale en\nok = x"
+  expect mistakes("en", text) == [
+    "1: expected KEY = TEXT",
+    "2: expected a key, with no spaces or brackets",
+    "3: expected a key, with no spaces or brackets",
+    "4: expected [zero], [one], [two], [few], [many] or [other] after the key",
+    "5: expected [zero], [one], [two], [few], [many] or [other] after the key",
+    "6: expected [zero], [one], [two], [few], [many] or [other] after the key",
+    "7: only @plural may start with @",
+  ]
+}
+
+expect mistakes("en", concat(["a = x\nb = ", [u8(0xe9)]])) == ["2: this line isn't UTF-8"]
+expect mistakes("en", "@plural other\n@plural other") == ["2: the file already has a @plural line"]
+
+expect mistakes(each("en", "tlh"), "@plural one: n = 1; two: n = 1, 2")
+  == ["1: bad plural rule: 1 would be both one and two"]
+
+expect mistakes("tlh", "a = x")
+  == ["no plural rule is built in for tlh; add a line such as \"@plural one: n = 1\""]
+
+test "a damaged file is read, or refused with a reason" (position: u16, new_byte: u8?) {
+  var contents = copy "# é\n@plural one: n % 10 = 1, 3..4\na = \{x:int}\nb[one] = \{\{é".bytes
+  index = Int(position) % contents.size
+  if new_byte is some(byte) { contents[index] = byte } else { contents.truncate(index) }
+  _ = parse("tlh", contents) catch e { expect not e.mistakes.is_empty() }
+}
