@@ -1,0 +1,64 @@
+// A catalog is the same messages in several locales, with a file for each.
+import ./locales { Locale }
+
+const extension = ".messages"
+
+pub data File { name: Text, contents: List<u8> }
+
+// The source comes first.
+pub data Catalog { locales: List<Locale> } where locales.size > 0
+
+// Each mistake is a line for the user, which says where it is.
+pub data BadCatalog { mistakes: List<Text> }
+
+// Hidden files are left out, since editors keep their locks and drafts in them.
+pub fn is_locale_file(name: Str) -> Bool { name.ends_with(extension) and not name.starts_with(".") }
+
+// Names a locale's file, or a line of it, in the way that editors understand.
+pub fn place(locale: Str, line: Int?) -> Text {
+  if line is some(number) { "{locale}{extension}:{number}" } else { "{locale}{extension}" }
+}
+
+// Fails unless every file is understood, since a locale that was left out couldn't be checked.
+pub fn parse(files: [File], source: Str) -> Catalog fails BadCatalog {
+  var parsed = List<Locale>(), mistakes = List<Text>()
+  if not files.any(file => file.name == place(source, none)) {
+    mistakes.push("{place(source, none)}: the source's file is missing; --source names another")
+  }
+
+  for file in files {
+    name = file.name.trim_suffix(extension)
+    locale = locales.parse(name, file.contents) catch e {
+      for mistake in e.mistakes {
+        mistakes.push("{place(name, mistake.line)}: {mistake.reason}")
+      }
+
+      continue
+    }
+
+    if name == source { parsed.insert(0, locale) } else { parsed.push(locale) }
+  }
+
+  if not mistakes.is_empty() { fail BadCatalog { mistakes } }
+  Catalog { locales: parsed }
+}
+
+pub fn Catalog.source(self) -> read Locale { @locales[0] }
+
+// Returns the source's keys in order, and then those that only translations have.
+pub fn Catalog.keys(self) -> List<Text> {
+  claim every key: Text {
+    result.has(key) == any locale in @locales { locale.messages.has(key) }
+  }
+
+  var keys = Set<Text>()
+  for at, locale in @locales {
+    invariant every key: Text {
+      keys.has(key) == any done in @locales[..at] { done.messages.has(key) }
+    }
+
+    keys.extend(locale.messages.keys())
+  }
+
+  keys.keys()
+}
