@@ -1,0 +1,96 @@
+// The first check: a message has exactly the forms that its language needs.
+import ./locales { Form }
+import ./plural { Category, Count, Rule, assigns }
+
+pub type Fault =
+  | missing(Category, example: Count)  // The rule gives `example` this category.
+  | never_used(Category, line: Int)    // The rule gives no count this category.
+  | not_plural(Category, line: Int)    // A plural form, where the source has a plain text
+  | not_plain(line: Int)               // A plain text, where the source has plural forms
+  | repeated(line: Int)
+  | blank(line: Int)
+
+pub fn is_plural(source: [Form]) -> Bool {
+  claim result == any form in source { form.category is not none }
+
+  source.any(form => form.category is not none)
+}
+
+spec fn can_produce(rule: Rule, category: Category) -> Bool {
+  any count: Count { assigns(rule.clauses, count, category) }
+}
+
+// A plural message has one form for each category that its rule can produce, and any other message
+// has one plain text. None of them is empty.
+pub spec fn has_right_forms(forms: [Form], rule: Rule, is_plural_message: Bool) -> Bool {
+  (every form in forms { not form.text.is_empty() })
+    and (every i in 0..forms.size {
+      every j in 0..i { forms[i].category != forms[j].category }
+    })
+    and (every form in forms { (form.category is not none) == is_plural_message })
+    and if is_plural_message {
+      every category: Category {
+        (any form in forms { form.category == category }) == can_produce(rule, category)
+      }
+    } else {
+      forms.size > 0
+    }
+}
+
+pub fn faults(forms: [Form], rule: Rule, is_plural_message: Bool) -> List<Fault> {
+  proved require forms.size > 0
+  claim result.is_empty() == has_right_forms(forms, rule, is_plural_message)
+
+  var found = if is_plural_message { missing_forms(forms, rule) } else { List<Fault>() }
+  spec is_complete = found.is_empty()
+  for at, form in forms {
+    invariant found.is_empty()
+      == (is_complete and every i in 0..at {
+        is_wanted(forms[i], rule, is_plural_message)
+          and every j in 0..i { forms[i].category != forms[j].category }
+      })
+
+    if form_fault(form, forms[..at], rule, is_plural_message) is some(fault) { found.push(fault) }
+  }
+
+  found
+}
+
+fn missing_forms(forms: [Form], rule: Rule) -> List<Fault> {
+  claim result.is_empty() == every category: Category {
+    if can_produce(rule, category) {
+      any form in forms { form.category == category }
+    }
+  }
+
+  Category.all.filter_map(category => {
+    if forms.any(form => form.category == category) { return none }
+    Fault.missing(category, try rule.example(category))
+  })
+}
+
+spec fn is_wanted(form: Form, rule: Rule, is_plural_message: Bool) -> Bool {
+  not form.text.is_empty()
+    and if form.category is some(category) {
+      is_plural_message and can_produce(rule, category)
+    } else {
+      not is_plural_message
+    }
+}
+
+fn form_fault(form: Form, earlier: [Form], rule: Rule, is_plural_message: Bool) -> Fault? {
+  claim (result is none)
+    == (is_wanted(form, rule, is_plural_message)
+      and every other in earlier { other.category != form.category })
+
+  if form.category is some(category) {
+    if not is_plural_message { return :not_plural(category, form.line) }
+    if rule.example(category) is none { return :never_used(category, form.line) }
+  } else if is_plural_message {
+    return :not_plain(form.line)
+  }
+
+  if earlier.any(other => other.category == form.category) { return :repeated(form.line) }
+  if form.text.is_empty() { return :blank(form.line) }
+  none
+}
