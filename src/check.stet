@@ -1,0 +1,177 @@
+// Decides whether a message is valid, by putting it through both checks in every locale.
+import ./catalogs { Catalog }
+import ./form_check { has_right_forms }
+import ./locales { Form }
+import ./placeholder_check { agree }
+import ./placeholders { Placeholder }
+import ./plural { Rule }
+
+pub data Problem { locale: Text, fault: Fault }
+
+pub type Fault =
+  | untranslated
+  | not_in_source(line: Int)
+  | form(form_check.Fault)
+  | malformed(reason: Text, line: Int)
+  | placeholder(placeholder_check.Fault, line: Int)
+
+// What "valid" means. The source is one of the locales, so it has to pass too.
+pub spec fn is_valid(catalog: Catalog, key: Str) -> Bool {
+  source = catalog.locales[0].forms(key)
+  is_plural = any form in source { form.category is not none }
+  every locale in catalog.locales {
+    has_right_forms(locale.forms(key), locale.rule, is_plural) and every form in locale.forms(key) {
+      every original in source { matches(form, original) }
+    }
+  }
+}
+
+spec fn matches(form: Form, original: Form) -> Bool {
+  form.placeholders is :found(used)
+    and original.placeholders is :found(declared)
+    and agree(used, declared)
+}
+
+// Returns what's wrong with one of the catalog's messages, a locale at a time.
+pub fn problems(catalog: Catalog, key: Str) -> List<Problem> {
+  require catalog.locales.any(locale => not locale.forms(key).is_empty())
+  claim result.is_empty() == is_valid(catalog, key)
+
+  source = catalog.source().forms(key)
+  if source.is_empty() { return strays(catalog, key) }
+
+  is_plural = form_check.is_plural(source)
+  declared = declared_in(source)
+  var found = List<Problem>()
+  for at, locale in catalog.locales {
+    invariant found.is_empty() == every done in catalog.locales[..at] {
+      passes(done.forms(key), done.rule, is_plural, declared)
+    }
+
+    own = faults(locale.forms(key), locale.rule, is_plural, declared)
+    found.append(own.map(fault => Problem { locale: locale.name, fault }))
+  }
+
+  proof passing_is_valid(catalog, key, is_plural, declared)
+  found
+}
+
+// Points to each translation of a key that the source doesn't have.
+fn strays(catalog: Catalog, key: Str) -> List<Problem> {
+  claim result.is_empty() == every locale in catalog.locales { locale.forms(key).is_empty() }
+
+  catalog.locales.filter_map(locale => {
+    first = try locale.forms(key).first()
+    Problem { locale: locale.name, fault: :not_in_source(first.line) }
+  })
+}
+
+// Returns the placeholders of all of the source's forms, so that one form that has left a
+// placeholder out is blamed for it, and not the translations. It's none if a form is malformed.
+fn declared_in(source: [Form]) -> List<Placeholder>? {
+  claim is_union(result, source)
+
+  var all = Set<Placeholder>()
+  for at, form in source {
+    invariant every done in source[..at] { done.placeholders is :found(_) }
+    invariant every placeholder: Placeholder {
+      all.has(placeholder) == any done in source[..at] { mentions(done, placeholder) }
+    }
+
+    :found(used) = form.placeholders else return none
+    all.extend(used)
+  }
+
+  all.keys()
+}
+
+spec fn is_union(declared: List<Placeholder>?, source: [Form]) -> Bool {
+  if declared is some(all) {
+    (every form in source { form.placeholders is :found(_) }) and every placeholder: Placeholder {
+      all.has(placeholder) == any form in source { mentions(form, placeholder) }
+    }
+  } else {
+    any form in source { form.placeholders is :malformed(_) }
+  }
+}
+
+spec fn mentions(form: Form, placeholder: Placeholder) -> Bool {
+  form.placeholders is :found(used) and used.has(placeholder)
+}
+
+spec fn passes(forms: [Form], rule: Rule, is_plural: Bool, declared: List<Placeholder>?) -> Bool {
+  has_right_forms(forms, rule, is_plural) and every form in forms { fits(form, declared) }
+}
+
+spec fn fits(form: Form, declared: List<Placeholder>?) -> Bool {
+  form.placeholders is :found(used)
+    and if declared is some(wanted) { agree(used, wanted) } else { true }
+}
+
+fn faults(forms: [Form], rule: Rule, is_plural: Bool, declared: List<Placeholder>?) -> List<Fault> {
+  claim result.is_empty() == passes(forms, rule, is_plural, declared)
+
+  if forms.is_empty() { return [:untranslated] }
+
+  form_check.faults(forms, rule, is_plural).map(fault => Fault.form(fault))
+    + forms.flat_map(form => text_faults(form, declared))
+}
+
+fn text_faults(form: Form, declared: List<Placeholder>?) -> List<Fault> {
+  claim result.is_empty() == fits(form, declared)
+
+  match form.placeholders {
+    :malformed(reason) => [:malformed(reason, form.line)]
+    :found(used) => {
+      wanted = declared else return []
+      placeholder_check.faults(used, wanted).map(fault => Fault.placeholder(fault, form.line))
+    }
+  }
+}
+
+// The code compares each form with the union of the source's forms. That comes to the same as
+// comparing it with each of them, since the source's own forms are compared too.
+proof fn passing_is_valid(
+  catalog: Catalog,
+  key: Str,
+  is_plural: Bool,
+  declared: List<Placeholder>?,
+) {
+  spec source = catalog.locales[0].forms(key)
+
+  require source.size > 0, is_union(declared, source)
+  require is_plural == any form in source { form.category is not none }
+
+  claim is_valid(catalog, key) == every locale in catalog.locales {
+    passes(locale.forms(key), locale.rule, is_plural, declared)
+  }
+
+  if every original in source { fits(original, declared) } {
+    prove every locale in catalog.locales {
+      every form in locale.forms(key) {
+        fits(form, declared) == every original in source { matches(form, original) }
+      }
+    } by {
+      fitting_is_matching(form, source, declared)
+    }
+  } else {
+    prove every form in source {
+      if every original in source { matches(form, original) } { fits(form, declared) }
+    } by {
+      matching_fits(form, source, declared)
+    }
+  }
+}
+
+proof fn matching_fits(form: Form, source: [Form], declared: List<Placeholder>?) {
+  require source.size > 0, is_union(declared, source)
+  claim if every original in source { matches(form, original) } { fits(form, declared) }
+}
+
+proof fn fitting_is_matching(form: Form, source: [Form], declared: List<Placeholder>?) {
+  require source.size > 0, is_union(declared, source)
+  require every original in source { fits(original, declared) }
+  claim fits(form, declared) == every original in source { matches(form, original) }
+
+  matching_fits(form, source, declared)
+}
