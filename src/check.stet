@@ -32,6 +32,38 @@ spec fn matches(form: Form, original: Form) -> Bool {
     and agree(used, declared)
 }
 
+pub data Finding { key: Text, problems: List<Problem> }
+
+// Lists every message that isn't valid, and no other.
+pub fn findings(catalog: Catalog) -> List<Finding> {
+  claim every finding in result {
+    not finding.problems.is_empty() and not is_valid(catalog, finding.key)
+  }
+
+  claim every key: Text {
+    if any locale in catalog.locales { locale.messages.has(key) } {
+      is_valid(catalog, key) or any finding in result { finding.key == key }
+    }
+  }
+
+  keys = catalog.keys()
+  var found = List<Finding>()
+  for at, key in keys {
+    invariant every finding in found {
+      not finding.problems.is_empty() and not is_valid(catalog, finding.key)
+    }
+
+    invariant every done in keys[..at] {
+      is_valid(catalog, done) or any finding in found { finding.key == done }
+    }
+
+    own = problems(catalog, key)
+    if not own.is_empty() { found.push(Finding { key, problems: own }) }
+  }
+
+  found
+}
+
 // Returns what's wrong with one of the catalog's messages, a locale at a time.
 pub fn problems(catalog: Catalog, key: Str) -> List<Problem> {
   require catalog.locales.any(locale => not locale.forms(key).is_empty())

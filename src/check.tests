@@ -21,8 +21,10 @@ test "a key that the source lacks is reported where it's written" {
 }
 
 test "both checks are made, even when the first fails" {
-  expect problems_of([("en", english), ("de", "a[one] = x")])
-    == [problem("de", :form(:missing(:other, 0))), problem("de", :placeholder(:missing(count), 1))]
+  expect problems_of([("en", english), ("de", "a[one] = x")]) == [
+    problem("de", :form(:missing(:other, 0, 1))),
+    problem("de", :placeholder(:missing(count), 1)),
+  ]
 }
 
 test "a source form that leaves a placeholder out is blamed, and not the translation" {

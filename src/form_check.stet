@@ -3,10 +3,10 @@ import ./locales { Form }
 import ./plural { Category, Count, Rule, assigns }
 
 pub type Fault =
-  | missing(Category, example: Count)  // The rule gives `example` this category.
-  | never_used(Category, line: Int)    // The rule gives no count this category.
-  | not_plural(Category, line: Int)    // A plural form, where the source has a plain text
-  | not_plain(line: Int)               // A plain text, where the source has plural forms
+  | missing(Category, example: Count, line: Int)  // The rule gives `example` this category.
+  | never_used(Category, line: Int)  // The rule gives no count this category.
+  | not_plural(Category, line: Int)  // A plural form, where the source has a plain text
+  | not_plain(line: Int)  // A plain text, where the source has plural forms
   | repeated(line: Int)
   | blank(line: Int)
 
@@ -41,7 +41,12 @@ pub fn faults(forms: [Form], rule: Rule, is_plural_message: Bool) -> List<Fault>
   proved require forms.size > 0
   claim result.is_empty() == has_right_forms(forms, rule, is_plural_message)
 
-  var found = if is_plural_message { missing_forms(forms, rule) } else { List<Fault>() }
+  var found = if is_plural_message {
+    missing_forms(forms, rule, forms[0].line)
+  } else {
+    List<Fault>()
+  }
+
   spec is_complete = found.is_empty()
   for at, form in forms {
     invariant found.is_empty()
@@ -56,7 +61,7 @@ pub fn faults(forms: [Form], rule: Rule, is_plural_message: Bool) -> List<Fault>
   found
 }
 
-fn missing_forms(forms: [Form], rule: Rule) -> List<Fault> {
+fn missing_forms(forms: [Form], rule: Rule, line: Int) -> List<Fault> {
   claim result.is_empty() == every category: Category {
     if can_produce(rule, category) {
       any form in forms { form.category == category }
@@ -65,7 +70,7 @@ fn missing_forms(forms: [Form], rule: Rule) -> List<Fault> {
 
   Category.all.filter_map(category => {
     if forms.any(form => form.category == category) { return none }
-    Fault.missing(category, try rule.example(category))
+    Fault.missing(category, try rule.example(category), line)
   })
 }
 

@@ -11,11 +11,11 @@ expect faults_in("ru", "a = x", false) == []
 
 test "English forms don't suit Russian" {
   expect faults_in("ru", "a[one] = x\na[other] = x", true)
-    == [:missing(:few, 2), :missing(:many, 0), :never_used(:other, 2)]
+    == [:missing(:few, 2, 1), :missing(:many, 0, 1), :never_used(:other, 2)]
 }
 
 test "a plain text doesn't stand in for other, nor the reverse" {
-  expect faults_in("ja", "a = x", true) == [:missing(:other, 0), :not_plain(1)]
+  expect faults_in("ja", "a = x", true) == [:missing(:other, 0, 1), :not_plain(1)]
   expect faults_in("ja", "a[other] = x", false) == [:not_plural(:other, 1)]
 }
 

@@ -1,0 +1,60 @@
+// Puts the check's results into words.
+import printf
+import ./catalogs { Catalog }
+import ./check { Finding, Problem }
+import ./form_check
+import ./placeholder_check
+
+// Returns a line for each problem, and then a summary.
+pub fn check_results(catalog: Catalog, findings: [Finding]) -> Text {
+  var output = ""
+  for finding in findings {
+    for problem in finding.problems { output.add(problem_line(finding.key, problem)) }
+  }
+
+  total = catalog.keys().size.with_noun("message", "messages")
+  names = catalog.locales.map(locale => locale.name).join(", ")
+  valid = (catalog.keys().size - findings.size).with_commas()
+  output + line(
+    "Checked {total} in {names}: {valid} valid, {findings.size.with_commas()} with problems."
+  )
+}
+
+// Catalogs come from other people, so nothing in them may act on the terminal.
+pub fn line(text: Str) -> Text { printf.replace_control_chars(text) + "\n" }
+
+fn problem_line(key: Str, problem: Problem) -> Text {
+  (number, words) = describe(problem.fault)
+  line("{catalogs.place(problem.locale, number)}: {key}: {words}")
+}
+
+// Returns the line that's at fault, if there is one, and what's wrong.
+fn describe(fault: check.Fault) -> (Int?, Text) {
+  match fault {
+    :untranslated => (none, "not translated")
+    :not_in_source(at) => (at, "the source has no such message")
+    :malformed(reason, at) => (at, reason)
+    :form(inner) => describe_form(inner)
+    :placeholder(inner, at) => (at, describe_placeholder(inner))
+  }
+}
+
+fn describe_form(fault: form_check.Fault) -> (Int?, Text) {
+  match fault {
+    :missing(category, example, at) =>
+      (at, "missing form [{category.name}], needed for a count of {example}")
+    :never_used(category, at) => (at, "extra form [{category.name}], which no count uses")
+    :not_plural(category, at) => (at, "extra form [{category.name}], as the source isn't plural")
+    :not_plain(at) => (at, "extra plain text, as the source is plural")
+    :repeated(at) => (at, "already written on an earlier line")
+    :blank(at) => (at, "the text is empty")
+  }
+}
+
+fn describe_placeholder(fault: placeholder_check.Fault) -> Text {
+  match fault {
+    :missing(wanted) => "missing placeholder {wanted}"
+    :extra(found) => "extra placeholder {found}"
+    :wrong_type(found, declared) => "wrong type in {found}, as the source has {declared}"
+  }
+}
