@@ -1,51 +1,45 @@
-// program [FILE]
-//
-// Reads the named file, or standard input if there's none, passes the bytes to the rules module,
-// and writes the result to standard output.
+// msgcheck finds messages in a catalog, and checks their plural forms and placeholders.
 must be proved
 
 import cli
 import io
-import system
-import ./rules
+import ./catalogs { BadCatalog }
+import ./check
+import ./folder
+import ./report
 
-// Reads a file, and writes the result.
-data Options { file: cli.File? }
-
-Options is cli.Cli { file as "FILE" }
-
-// The ways that a run can fail. Each one holds the message for the user.
-type Failure = read_failed(Text) | write_failed(Text)
-
-// This keeps the whole input in memory. If it may be large, use the reader's `each_line` instead.
-fn read_input(file: cli.File?) -> List<u8> {
-  reader = if file is some(named) { io.reader(named.path()) } else { io.stdin() }
-  reader.read_all()
+// Checks the plural forms and placeholders in a folder of LOCALE.messages files.
+data Options {
+  source: Text = "en",  // the locale that the others are translated from
+  command: Command,
 }
 
-// If you add commands that change saved data, have them all save through one function, and check
-// your rules about that data there (`stet doc PROVE-MORE.change`).
-fn run(options: Options) {
-  input = read_input(options.file) catch e { fail Failure.read_failed("{e}") }
-  output = rules.process(input)
-  io.with_stdout(printer => printer(output)) catch e {
-    fail Failure.write_failed("the output is incomplete: {e.text()}")
+type Command =
+  | check(folder: cli.File)  // list every problem, and exit with 1 if there are any
+
+Options is cli.Cli { source as "--source LOCALE", command as "COMMAND" }
+
+fn run_check(path: Path, source: Str) -> u8 {
+  catalog = catalogs.parse(folder.read_files(path), source)
+  findings = check.findings(catalog)
+  io.write_stdout(report.check_results(catalog, findings))
+  if findings.is_empty() { 0 } else { 1 }
+}
+
+fn run(options: Options) -> u8 {
+  match options.command {
+    :check(named) => run_check(named.path(), options.source)
   }
-}
-
-// Prints the message on standard error, with any control characters escaped, and returns the code.
-fn report_error(exit_code: u8, message: Str) -> u8 {
-  io.report(exit_code, "program: {system.unquoted_line(message)}")
 }
 
 fn main() -> u8 {
-  options = cli.read<Options>("program") catch e { return cli.report(e) }
-  run(options) catch failure {
-    return match failure {
-      :read_failed(message) => report_error(2, message)
-      :write_failed(message) => report_error(3, message)
+  options = cli.read<Options>("msgcheck") catch e { return cli.report(e) }
+  run(options) catch e {
+    match e {
+      BadCatalog(bad) => io.print_error(report.mistakes(bad).trim_end())
+      io.Error(error) => io.print_error("msgcheck: {error}")
     }
-  }
 
-  0
+    2
+  }
 }

@@ -1,6 +1,6 @@
 // Puts the check's results into words.
 import printf
-import ./catalogs { Catalog }
+import ./catalogs { BadCatalog, Catalog }
 import ./check { Finding, Problem }
 import ./form_check
 import ./placeholder_check
@@ -19,6 +19,8 @@ pub fn check_results(catalog: Catalog, findings: [Finding]) -> Text {
     "Checked {total} in {names}: {valid} valid, {findings.size.with_commas()} with problems."
   )
 }
+
+pub fn mistakes(bad: BadCatalog) -> Text { bad.mistakes.map(mistake => line(mistake)).join("") }
 
 // Catalogs come from other people, so nothing in them may act on the terminal.
 pub fn line(text: Str) -> Text { printf.replace_control_chars(text) + "\n" }
