@@ -1,0 +1,38 @@
+import ./samples { catalog_of }
+
+fn sample() -> Index {
+  english = """
+    album.title = Photo Album
+    photo.delete = Delete this photo?
+    inbox.unread[one] = A letter is waiting
+    inbox.unread[other] = Letters are waiting
+    menu.cafe = Café
+    """
+  Index(catalog_of([("en", english), ("de", "album.title = Zzz\nold.key = Alt")]))
+}
+
+test "a fragment can come from the key or from any source form" {
+  expect sample().find(each("inbunr", "is waiting", "letters are", "waiting inbox"))
+    == ["inbox.unread"]
+}
+
+test "the best match is first" {
+  expect sample().find("photo").sorted() == ["album.title", "photo.delete"]
+  expect sample().find("del").first() == "photo.delete"
+}
+
+expect sample().find("café menu") == ["menu.cafe"]
+expect sample().find("zzz").is_empty()
+expect sample().find("old.k") == ["old.key"]
+expect sample().find("").size == 5
+
+test "completion prefers keys that start with what's typed" {
+  expect sample().complete("a") == ["album.title"]
+  expect sample().complete("unread") == ["inbox.unread"]
+  expect sample().complete("waiting").is_empty()
+}
+
+test "a message is found by its own text, whatever that is" (text: Text) {
+  line = text.replace("\n", " ").trim()
+  expect Index(catalog_of([("en", "a = {line}")])).find(line) == ["a"]
+}
