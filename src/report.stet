@@ -25,7 +25,7 @@ pub fn mistakes(bad: BadCatalog) -> Text { bad.mistakes.map(mistake => line(mist
 // Catalogs come from other people, so nothing in them may act on the terminal.
 pub fn line(text: Str) -> Text { printf.replace_control_chars(text) + "\n" }
 
-fn problem_line(key: Str, problem: Problem) -> Text {
+pub fn problem_line(key: Str, problem: Problem) -> Text {
   (number, words) = describe(problem.fault)
   line("{catalogs.place(problem.locale, number)}: {key}: {words}")
 }
