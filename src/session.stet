@@ -1,0 +1,88 @@
+// Answers the lines that are typed at the prompt.
+import ./catalogs { Catalog, File }
+import ./check
+import ./report
+import ./search
+import ./views
+
+const list_size = 10
+
+table Command | usage: Str    | summary: Str {
+  check       | ":check"      | "list every problem"
+  find        | ":find WORDS" | "search, even if WORDS is a key or a number"
+  rules       | ":rules"      | "show the plural forms that each locale needs"
+  help        | ":help"       | "show this"
+  quit        | ":quit"       | "leave, as Ctrl-D does"
+}
+
+// `listed` has keys and not positions, so that a pick is still right after the files have changed.
+pub type Session {
+  files: List<File>,
+  catalog: Catalog,
+  index: search.Index,
+  listed: List<Text> = [],
+}
+
+pub fn Session.new(take files: List<File>, source: Str) -> Session {
+  catalog = catalogs.parse(files, source)
+  Session { files, index: search.Index(catalog), catalog }
+}
+
+// Takes in the files as they are now. If they can't be understood, it fails and changes nothing.
+pub fn Session.refresh(edit self, take files: List<File>) {
+  if files == @files { return }
+
+  fresh = Session(files, @catalog.source().name)
+  self = Session { ..fresh, listed: @listed }
+}
+
+pub fn is_quit(typed: Str) -> Bool { command_in(typed) == :quit }
+
+fn command_in(typed: Str) -> Command? {
+  Command.from_name(try (try typed.words().first()).strip_prefix(":"))
+}
+
+pub fn Session.answer(edit self, typed: Str) -> Text {
+  words = typed.words().list()
+  [first, ..] = words else return ""
+  if not first.starts_with(":") { return @answer_query(words.join(" ")) }
+
+  command = command_in(first) else return report.line("There's no command {first}. Try :help.")
+  match command {
+    :check => report.check_results(@catalog, check.findings(@catalog))
+    :find => @list(words[1..].join(" "))
+    :rules => views.rules(@catalog)
+    :help => help()
+    :quit => ""
+  }
+}
+
+fn Session.answer_query(edit self, query: Str) -> Text {
+  if query.parse_digits(10) is some(number) and 1 <= number <= @listed.size {
+    key = @listed[Int(number) - 1]
+    if not @index.has_key(key) { return report.line("{key} is no longer in the catalog.") }
+    return views.message(@catalog, key)
+  }
+
+  if @index.has_key(query) { views.message(@catalog, query) } else { @list(query) }
+}
+
+fn Session.list(edit self, fragments: Str) -> Text {
+  found = @index.find(fragments)
+  if found.is_empty() { return report.line("No message matches.") }
+
+  @listed = copy found.first_items(list_size)
+  hint = if found.size > list_size {
+    "The best {list_size} of {found.size.with_commas()}. Type a number to see one, or search for more words."
+  } else {
+    "Type a number to see that message."
+  }
+
+  views.matches(@catalog, @listed) + report.line(hint)
+}
+
+fn help() -> Text {
+  "Type fragments of a key or its source text, and then the number of a match.\n"
+    + "A whole key shows its message at once, and Tab completes one.\n"
+    + Command.all.map(command => "  {command.usage.pad_end(13)}{command.summary}\n").join("")
+}
