@@ -3,6 +3,7 @@ must be proved
 
 import cli
 import io
+import ./browse
 import ./catalogs { BadCatalog }
 import ./check
 import ./folder
@@ -15,7 +16,8 @@ data Options {
 }
 
 type Command =
-  | check(folder: cli.File)  // list every problem, and exit with 1 if there are any
+  | browse(folder: cli.File)  // find messages at a prompt, and see them in every locale
+  | check(folder: cli.File)   // list every problem, and exit with 1 if there are any
 
 Options is cli.Cli { source as "--source LOCALE", command as "COMMAND" }
 
@@ -28,6 +30,10 @@ fn run_check(path: Path, source: Str) -> u8 {
 
 fn run(options: Options) -> u8 {
   match options.command {
+    :browse(named) => {
+      browse.run(named.path(), options.source)
+      0
+    }
     :check(named) => run_check(named.path(), options.source)
   }
 }

@@ -1,5 +1,5 @@
 // These tests run the real main on a simulated machine.
-import server/scenarios { CommandResult, run_command, write_file }
+import server/scenarios { CommandResult, becomes_true, run_command, start_command, write_file }
 
 const english = """
   hello = Hello, \{user:text}
@@ -60,5 +60,47 @@ test "nothing is called valid if a file can't be read or understood" with scenar
     result = run_command("check app")
     expect result.exit_code == 2 and result.stdout == ""
     expect result.stderr.contains("app/fr.messages")
+  })
+}
+
+test "browse answers each line of a pipe, until :quit or the end" with scenarios {
+  with_catalog(() => {
+    expect run_command("browse app", input: each("fls\n1", "fls\r\n1\r\n:quit\r\nhello\r\n"))
+      == CommandResult {
+        stdout: """
+             1  files  \{n:int} files
+          Type a number to see that message.
+          files
+            en  [one] \{n:int} file
+            en  [other] \{n:int} files
+            ja  [other] \{n:int}件
+          Valid in every locale.
+
+          """,
+      }
+
+    expect run_command("browse gone").exit_code == 2
+  })
+}
+
+test "browse follows edits, and gives no answer while a file is broken" with scenarios {
+  with_catalog(() => {
+    process = start_command("browse app")
+    process.type_text(":check\n")
+    first = "Checked 2 messages in en, ja: 2 valid, 0 with problems.\n"
+    expect becomes_true(1s, () => process.stdout() == first)
+
+    write_file("app/ja.messages", "hello")
+    process.type_text(":check\n")
+    expect becomes_true(1s, () => process.stderr() == "ja.messages:1: expected KEY = TEXT\n")
+
+    write_file("app/ja.messages", `hello = {user:text}`)
+    process.type_text(":check\n")
+    process.close_input()
+    expect process.wait_for_exit(1s) == 0
+    expect process.stdout()
+      == first
+        + "ja.messages: files: not translated\n"
+        + "Checked 2 messages in en, ja: 1 valid, 1 with problems.\n"
   })
 }
