@@ -1,14 +1,60 @@
 // The prompt's loop.
 import io
+import screen_io
+import terminal
+import extra/prompt
+import extra/term_ui
 import ./catalogs { BadCatalog }
 import ./folder
 import ./report
 import ./session { Session }
 
+const prompt_label = "> "
+
 pub fn run(path: Path, source: Str) {
   var current = Session(folder.read_files(path), source)
+  if not Terminal.is_terminal(:input) { return read_plain_lines(edit current, path, label: "") }
+
+  io.write_stdout(current.greeting())
+  edit_lines(edit current, path) catch terminal.NoTerminal(_) {
+    read_plain_lines(edit current, path, label: prompt_label)
+  }
+}
+
+// Reads from a terminal, with history and completion.
+fn edit_lines(edit current: Session, path: Path) {
+  var editor = prompt.Input.new(prompt_label, [])
+  loop {
+    entered = terminal.prompt(screen => with screen_io.ScreenIo = screen {
+      editor.read(complete: before => completions(current, before))
+    })
+
+    match entered {
+      :text(typed) => {
+        if session.is_quit(typed) { return }
+        respond(edit current, path, typed)
+      }
+      :interrupted => {}
+      :eof => return
+    }
+  }
+}
+
+fn completions(current: Session, before_cursor: Str) -> term_ui.Completions {
+  word = before_cursor.words().last() else ""
+  partial = if before_cursor.ends_with(word) { word } else { "" }
+  term_ui.Completions {
+    start: before_cursor.size - partial.size,
+    candidates: current.complete(partial),
+  }
+}
+
+// Reads from a pipe, a file, or a terminal that's too simple for the editor.
+fn read_plain_lines(edit current: Session, path: Path, label: Str) {
   var input = io.stdin()
-  while input.read_line() is some(line) {
+  loop {
+    io.write_stdout(label)
+    line = input.read_line() else return
     typed = line.utf8_lossy()
     if session.is_quit(typed) { return }
     respond(edit current, path, typed)

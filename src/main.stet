@@ -43,7 +43,7 @@ fn main() -> u8 {
   run(options) catch e {
     match e {
       BadCatalog(bad) => io.print_error(report.mistakes(bad).trim_end())
-      io.Error(error) => io.print_error("msgcheck: {error}")
+      else => io.print_error("msgcheck: {e}")
     }
 
     2

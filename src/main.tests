@@ -1,5 +1,8 @@
 // These tests run the real main on a simulated machine.
-import server/scenarios { CommandResult, becomes_true, run_command, start_command, write_file }
+import extra/tui
+import server/scenarios {
+  HostProcess, CommandResult, becomes_true, run_command, start_command, write_file,
+}
 
 const english = """
   hello = Hello, \{user:text}
@@ -102,5 +105,33 @@ test "browse follows edits, and gives no answer while a file is broken" with sce
       == first
         + "ja.messages: files: not translated\n"
         + "Checked 2 messages in en, ja: 1 valid, 1 with problems.\n"
+  })
+}
+
+fn screen(process: HostProcess) -> Text {
+  var pane = tui.Pane.new(80, 40, 0)
+  _ = pane.push(process.terminal_output().bytes)
+  pane.frame(0).text()
+}
+
+// Types the keys, and waits until the screen ends with the text.
+fn press(process: HostProcess, keys: Str, expected: Str) {
+  process.type_text(keys)
+  expect becomes_true(1s, () => screen(process).trim_end().ends_with(expected))
+}
+
+test "a terminal has completion and history, and Ctrl-C only drops the line" with scenarios {
+  with_catalog(() => {
+    process = start_command("browse app", has_terminal: true)
+    press(process, "", "2 messages in en, ja. Type a few words to search, or :help.\n>")
+    press(process, "he\t", "> hello")
+    press(process, "\r", "Valid in every locale.\n>")
+    press(process, "\u{1b}[A", "Valid in every locale.\n> hello")
+    press(process, "\u{3}", "\n>")
+    press(process, ":f\t", "> :find")
+    press(process, " fi\t", "> :find files")
+    press(process, "\r", "Type a number to see that message.\n>")
+    process.type_text(each("\u{4}", ":quit\r"))
+    expect process.wait_for_exit(1s) == 0
   })
 }

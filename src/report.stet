@@ -12,12 +12,15 @@ pub fn check_results(catalog: Catalog, findings: [Finding]) -> Text {
     for problem in finding.problems { output.add(problem_line(finding.key, problem)) }
   }
 
-  total = catalog.keys().size.with_noun("message", "messages")
-  names = catalog.locales.map(locale => locale.name).join(", ")
   valid = (catalog.keys().size - findings.size).with_commas()
-  output + line(
-    "Checked {total} in {names}: {valid} valid, {findings.size.with_commas()} with problems."
-  )
+  invalid = findings.size.with_commas()
+  output + line("Checked {contents(catalog)}: {valid} valid, {invalid} with problems.")
+}
+
+// Names the locales, so that a file that was misnamed is noticed.
+pub fn contents(catalog: Catalog) -> Text {
+  names = catalog.locales.map(locale => locale.name).join(", ")
+  "{catalog.keys().size.with_noun("message", "messages")} in {names}"
 }
 
 pub fn mistakes(bad: BadCatalog) -> Text { bad.mistakes.map(mistake => line(mistake)).join("") }

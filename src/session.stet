@@ -36,6 +36,17 @@ pub fn Session.refresh(edit self, take files: List<File>) {
   self = Session { ..fresh, listed: @listed }
 }
 
+pub fn Session.greeting(self) -> Text {
+  report.line("{report.contents(@catalog)}. Type a few words to search, or :help.")
+}
+
+// Returns the commands or keys that a word could become.
+pub fn Session.complete(self, word: Str) -> List<Text> {
+  if not word.starts_with(":") { return @index.complete(word) }
+
+  Command.all.map(command => ":{command.name}").filter(name => name.starts_with(word))
+}
+
 pub fn is_quit(typed: Str) -> Bool { command_in(typed) == :quit }
 
 fn command_in(typed: Str) -> Command? {
