@@ -1,10 +1,10 @@
 // Decides whether a message is valid, by putting it through both checks in every locale.
 import ./catalogs { Catalog }
 import ./form_check { has_right_forms }
-import ./locales { Form }
+import ./locales { Form, Locale }
 import ./placeholder_check { agree }
 import ./placeholders { Placeholder }
-import ./plural { Rule }
+import ./plural { Category, Count, Rule, assigns }
 
 pub data Problem { locale: Text, fault: Fault }
 
@@ -30,6 +30,30 @@ spec fn matches(form: Form, original: Form) -> Bool {
   form.placeholders is :found(used)
     and original.placeholders is :found(declared)
     and agree(used, declared)
+}
+
+// Whatever the count, a reader of a valid message is shown some text. That text drops no value
+// that the source shows, and asks for none that the app doesn't supply.
+pub proof fn every_reader_is_served(
+  catalog: Catalog,
+  key: Str,
+  locale: Locale,
+  count: Count,
+  category: Category,
+) {
+  require is_valid(catalog, key), catalog.locales.has(locale)
+  require assigns(locale.rule.clauses, count, category)
+  claim any form in locale.forms(key) {
+    (form.category is none or form.category == category) and not form.text.is_empty()
+  }
+
+  claim every form in locale.forms(key) {
+    every original in catalog.locales[0].forms(key) {
+      every placeholder: Placeholder {
+        mentions(form, placeholder) == mentions(original, placeholder)
+      }
+    }
+  }
 }
 
 pub data Finding { key: Text, problems: List<Problem> }

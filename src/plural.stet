@@ -76,7 +76,10 @@ pub data Example { category: Category, count: Count }
 // A plural rule that's known to be sound. `examples` has the smallest count of each category that
 // the rule can produce.
 pub type Rule { pub readonly clauses: List<Clause>, pub readonly examples: List<Example> }
-  // No count has two categories.
+  // Every count has a category, and none has two.
+  claim every count: Count {
+    any category: Category { assigns(@clauses, count, category) }
+  }
   claim every count: Count, a: Category, b: Category {
     if assigns(@clauses, count, a) and assigns(@clauses, count, b) { a == b }
   }
