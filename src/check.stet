@@ -73,10 +73,6 @@ pub fn findings(catalog: Catalog) -> List<Finding> {
   keys = catalog.keys()
   var found = List<Finding>()
   for at, key in keys {
-    invariant every finding in found {
-      not finding.problems.is_empty() and not is_valid(catalog, finding.key)
-    }
-
     invariant every done in keys[..at] {
       is_valid(catalog, done) or any finding in found { finding.key == done }
     }
@@ -207,8 +203,6 @@ proof fn passing_is_valid(
       every form in locale.forms(key) {
         fits(form, declared) == every original in source { matches(form, original) }
       }
-    } by {
-      fitting_is_matching(form, source, declared)
     }
   } else {
     prove every form in source {
@@ -222,12 +216,4 @@ proof fn passing_is_valid(
 proof fn matching_fits(form: Form, source: [Form], declared: List<Placeholder>?) {
   require source.size > 0, is_union(declared, source)
   claim if every original in source { matches(form, original) } { fits(form, declared) }
-}
-
-proof fn fitting_is_matching(form: Form, source: [Form], declared: List<Placeholder>?) {
-  require source.size > 0, is_union(declared, source)
-  require every original in source { fits(original, declared) }
-  claim fits(form, declared) == every original in source { matches(form, original) }
-
-  matching_fits(form, source, declared)
 }

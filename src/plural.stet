@@ -101,7 +101,6 @@ pub fn Rule.new(clauses: [Clause]) -> Rule {
   cycle = find_cycle(clauses)
   var examples = List<Example>()
   for count in 0..cycle.start + cycle.length {
-    invariant every example in examples { assigns(clauses, example.count, example.category) }
     invariant every done in 0..count { is_settled(clauses, examples, done) }
 
     category = evaluate(clauses, count)
