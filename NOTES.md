@@ -12,3 +12,19 @@
 5. If a file can't be read or understood, I'm told where, and nothing is called valid.
 6. The message that I pick is the one that I see, in every locale, as the files are now.
 7. My catalogs are never changed.
+
+## Other rules
+- French, Spanish, Italian, Portuguese and Catalan need `[many]`, which CLDR uses for whole millions. A `@plural` line can drop it.
+- A locale has its language's rule, whatever its case, script or region, except that pt-PT has its own. With no rule at all, the catalog is refused.
+- A message is plural if any of its source's lines has a category. The source is checked like any other locale.
+- A message is invalid if a locale lacks it, if only translations have it, or if one of its placeholders is malformed.
+- A type is any word, and isn't interpreted. Names and types are compared exactly, and their order and repeats don't matter. A name has one type in a message.
+- A text is one line, without the spaces around it. A backslash, `#` or `=` in it is an ordinary character.
+- A key has no spaces, brackets, `=` or control characters, and can't start with `#` or `@`.
+- A line that can't be understood, such as one with an unknown category, stops the whole catalog from being checked. All such lines are listed.
+- Hidden files, and those that don't end in `.messages`, are ignored.
+- A search lists the ten best matches. Its words may come in any order, and case only matters if one has a capital.
+- A number picks from the last list that had matches, and is searched for if it isn't in that list. `:find` always searches.
+- While a file is broken, the prompt reports that in place of each answer. `browse` still exits with 0, unless the catalog was broken at the start.
+- History lasts for one session. From a pipe, `browse` prints no greeting or prompt.
+- Control characters in a catalog are shown as U+FFFD.
