@@ -24,6 +24,7 @@ data BadLine { reason: Text }
 
 pub fn Locale.forms(self, key: Str) -> [Form] {
   from self
+  claim if @messages.get(key) is some(written) { result == written } else { result.is_empty() }
 
   if @messages.get(key) is some(forms) { forms } else { [] }
 }
