@@ -54,6 +54,27 @@ pub proof fn every_reader_is_served(
       }
     }
   }
+
+  // Validity covers this locale, and forms that match have the very same placeholders.
+  spec forms = locale.forms(key)
+  spec source = catalog.locales[0].forms(key)
+  prove has_right_forms(forms, locale.rule, any form in source { form.category is not none })
+  prove every form in forms {
+    every original in source {
+      every placeholder: Placeholder {
+        mentions(form, placeholder) == mentions(original, placeholder)
+      }
+    }
+  } by {
+    matching_mentions_the_same(form, original)
+  }
+}
+
+proof fn matching_mentions_the_same(form: Form, original: Form) {
+  require matches(form, original)
+  claim every placeholder: Placeholder {
+    mentions(form, placeholder) == mentions(original, placeholder)
+  }
 }
 
 pub data Finding { key: Text, problems: List<Problem> }
