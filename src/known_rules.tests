@@ -1,4 +1,5 @@
-import ./plural { Category }
+import ./locales
+import ./plural { Category, Count }
 import ./rule_syntax
 
 fn categories(locale: Str) -> Text {
@@ -27,6 +28,72 @@ test "every rule is sound, and no language is listed twice" {
     for language in family.languages.words() {
       expect not seen.has(language)
       seen.add(language)
+    }
+  }
+}
+
+// ICU's answers, which owe nothing to the rules here. The file explains its layout.
+const icu_samples: [u8] = embed "../reference/plural_samples.txt"
+
+data Sample { count: Count, category: Category }
+data Reference { languages: List<Text>, samples: List<Sample> }
+
+table marked(mark: u8) -> Category {
+  '0'  => :zero
+  '1'  => :one
+  '2'  => :two
+  'f'  => :few
+  'm'  => :many
+  else => :other
+}
+
+// Each one's samples are in the order of their counts.
+fn references() -> List<Reference> {
+  text = icu_samples.utf8_lossy()
+  text.split_text("\n\n").list()[1..].map(paragraph => {
+    lines = paragraph.lines()
+    var samples = List<Sample>()
+    for row in lines[1..] {
+      words = row.words().list()
+      for word in words[1..] {
+        start = word.to_int() else panic("{word} isn't a count")
+        for offset, mark in words[0].bytes {
+          samples.push(Sample { count: start + offset, category: marked(mark) })
+        }
+      }
+    }
+
+    Reference {
+      languages: lines[0].words().map(language => "{language}"),
+      samples: samples.sorted_by(sample => sample.count),
+    }
+  })
+}
+
+test "the built-in languages are exactly those that ICU was asked about" {
+  built_in = families.flat_map(family => family.languages.words().map(language => "{language}"))
+  asked = references().flat_map(reference => reference.languages.map(tag => tag.lower_ascii()))
+  expect built_in.sorted() == asked.sorted()
+}
+
+test "each language's file gets a rule that agrees with ICU" {
+  set_time_limit(120s)
+  for reference in references() {
+    expect reference.samples.size == 800
+    first_counts = Category.all.map(category => {
+      reference.samples.first_where(sample => sample.category == category)?.count
+    })
+
+    for language in reference.languages {
+      rule = locales.parse(language, "").rule
+      for sample in reference.samples {
+        given = plural.evaluate(rule.clauses, sample.count)
+        if given != sample.category {
+          panic("in {language}, {sample.count} should be {sample.category}, and not {given}")
+        }
+      }
+
+      expect Category.all.map(category => rule.example(category)) == first_counts
     }
   }
 }

@@ -52,7 +52,7 @@ fn Clause.holds(self, count: Count) -> Bool {
 }
 
 // Returns the count's only category, or fails if it has two.
-fn evaluate(clauses: [Clause], count: Count) -> Category {
+pub fn evaluate(clauses: [Clause], count: Count) -> Category {
   claim if succeeds {
     every category: Category { assigns(clauses, count, category) == (category == result) }
   }
