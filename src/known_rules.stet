@@ -62,7 +62,12 @@ const families: List<Family> = [
 // its own has its language's.
 pub fn for_locale(locale: Str) -> Text? {
   tag = locale.lower_ascii().replace("_", "-")
-  for_tag(tag) else for_tag(tag.cut('-').0)
+  parts = tag.split('-').list()
+  language = parts[0]
+
+  // A script has four letters, and comes before the region.
+  region = parts[1..].first_where(part => part.size != 4) else return for_tag(language)
+  for_tag("{language}-{region}") else for_tag(language)
 }
 
 fn for_tag(tag: Str) -> Text? {

@@ -17,8 +17,17 @@ expect categories(each("ar", "cy")) == "zero one two few many other"
 expect for_locale(each("", "tlh", "e", "-en")) is none
 
 test "Portugal has its own rule, and Brazil has the language's" {
-  expect for_locale("pt_PT") == for_locale("es")
-  expect for_locale("pt-BR") == for_locale("fr")
+  expect for_locale(each("pt_PT", "pt-Latn-PT", "pt_PT_ao1990")) == for_locale("es")
+  expect for_locale(each("pt-BR", "pt-Latn-BR", "pt-Latn", "pt-BR-x-pt")) == for_locale("fr")
+}
+
+test "any other script or region has the language's rule" {
+  suffix = each("-Latn", "_US", "-Cyrl-RS", "_arab_419")
+  for family in families {
+    for language in family.languages.words() {
+      expect for_locale(language.upper_ascii() + suffix) == family.rule
+    }
+  }
 }
 
 test "every rule is sound, and no language is listed twice" {
