@@ -47,6 +47,7 @@ pub fn Catalog.source(self) -> read Locale { @locales[0] }
 
 // Returns the source's keys in order, and then those that only translations have.
 pub fn Catalog.keys(self) -> List<Text> {
+  claim result.all_distinct(key => key)
   claim every key: Text {
     result.has(key) == any locale in @locales { locale.messages.has(key) }
   }

@@ -79,8 +79,16 @@ proof fn matching_mentions_the_same(form: Form, original: Form) {
 
 pub data Finding { key: Text, problems: List<Problem> }
 
+// There's one finding for each message that isn't valid, in order, and it gives a reason.
+pub spec fn are_findings(found: [Finding], catalog: Catalog) -> Bool {
+  found.map(finding => finding.key) == catalog.keys().filter(key => not is_valid(catalog, key))
+    and every finding in found { not finding.problems.is_empty() }
+}
+
 // Lists every message that isn't valid, and no other.
 pub fn findings(catalog: Catalog) -> List<Finding> {
+  claim are_findings(result, catalog)
+  claim every finding in result { finding.problems == problems(catalog, finding.key) }
   claim every finding in result {
     not finding.problems.is_empty() and not is_valid(catalog, finding.key)
   }
@@ -94,6 +102,8 @@ pub fn findings(catalog: Catalog) -> List<Finding> {
   keys = catalog.keys()
   var found = List<Finding>()
   for at, key in keys {
+    invariant found.map(finding => finding.key)
+      == keys[..at].filter(done => not is_valid(catalog, done))
     invariant every done in keys[..at] {
       is_valid(catalog, done) or any finding in found { finding.key == done }
     }

@@ -1,12 +1,29 @@
 // Puts the check's results into words.
 import printf
 import ./catalogs { BadCatalog, Catalog }
-import ./check { Finding, Problem }
+import ./check { Finding, Problem, are_findings, is_valid }
 import ./form_check
 import ./placeholder_check
 
+// How a truthful summary ends.
+pub spec fn tally(catalog: Catalog) -> [u8] {
+  valid = catalog.keys().count(key => is_valid(catalog, key))
+  invalid = catalog.keys().count(key => not is_valid(catalog, key))
+  ": ".bytes
+    + decimal_with_commas(valid)
+    + " valid, ".bytes
+    + decimal_with_commas(invalid)
+    + " with problems.\n".bytes
+}
+
 // Returns a line for each problem, and then a summary.
 pub fn check_results(catalog: Catalog, findings: [Finding]) -> Text {
+  proved require are_findings(findings, catalog)
+  claim result.bytes.ends_with(tally(catalog))
+  claim every finding in findings {
+    every problem in finding.problems { result.contains(problem_line(finding.key, problem)) }
+  }
+
   var output = ""
   for finding in findings {
     for problem in finding.problems { output.add(problem_line(finding.key, problem)) }
@@ -14,7 +31,8 @@ pub fn check_results(catalog: Catalog, findings: [Finding]) -> Text {
 
   valid = (catalog.keys().size - findings.size).with_commas()
   invalid = findings.size.with_commas()
-  output + line("Checked {contents(catalog)}: {valid} valid, {invalid} with problems.")
+  checked = printf.replace_control_chars(contents(catalog))
+  output + "Checked {checked}" + ": {valid} valid, {invalid} with problems.\n"
 }
 
 // Names the locales, so that a file that was misnamed is noticed.
