@@ -20,19 +20,16 @@ pub spec fn tally(catalog: Catalog) -> [u8] {
 pub fn check_results(catalog: Catalog, findings: [Finding]) -> Text {
   proved require are_findings(findings, catalog)
   claim result.bytes.ends_with(tally(catalog))
-  claim every finding in findings {
-    every problem in finding.problems { result.contains(problem_line(finding.key, problem)) }
-  }
+  claim result.bytes.starts_with(
+    findings.flat_map(finding => problem_lines(finding.key, finding.problems).bytes)
+  )
 
   var output = ""
-  for finding in findings {
-    for problem in finding.problems { output.add(problem_line(finding.key, problem)) }
-  }
+  for finding in findings { output.add(problem_lines(finding.key, finding.problems)) }
 
   valid = (catalog.keys().size - findings.size).with_commas()
   invalid = findings.size.with_commas()
-  checked = printf.replace_control_chars(contents(catalog))
-  output + "Checked {checked}" + ": {valid} valid, {invalid} with problems.\n"
+  output + "Checked {safe(contents(catalog))}: {valid} valid, {invalid} with problems.\n"
 }
 
 // Names the locales, so that a file that was misnamed is noticed.
@@ -44,11 +41,43 @@ pub fn contents(catalog: Catalog) -> Text {
 pub fn mistakes(bad: BadCatalog) -> Text { bad.mistakes.map(mistake => line(mistake)).join("") }
 
 // Catalogs come from other people, so nothing in them may act on the terminal.
-pub fn line(text: Str) -> Text { printf.replace_control_chars(text) + "\n" }
+fn safe(text: Str) -> Text { printf.replace_control_chars(text) }
 
-pub fn problem_line(key: Str, problem: Problem) -> Text {
+pub fn line(text: Str) -> Text { safe(text) + "\n" }
+
+// The last line has a colon, which sets a problem apart from a verdict whatever a catalog holds.
+pub spec fn ends_in_problem(text: [u8]) -> Bool {
+  any colon in 0..text.size {
+    text[colon] == ':' and every at in colon..text.size - 1 { text[at] != '\n' }
+  }
+}
+
+pub fn problem_lines(key: Str, problems: [Problem]) -> Text {
+  claim result.bytes == problems.flat_map(problem => problem_line(key, problem).bytes)
+  claim problems.is_empty() or ends_in_problem(result.bytes)
+
+  var lines = ""
+  for at, problem in problems {
+    invariant at == 0 or ends_in_problem(lines.bytes)
+
+    added = problem_line(key, problem)
+    proof still_ends_in_problem(lines.bytes, added.bytes)
+    lines.add(added)
+  }
+
+  lines
+}
+
+pub proof fn still_ends_in_problem(before: [u8], text: [u8]) {
+  require ends_in_problem(text)
+  claim ends_in_problem(before + text)
+}
+
+fn problem_line(key: Str, problem: Problem) -> Text {
+  claim ends_in_problem(result.bytes)
+
   (number, words) = describe(problem.fault)
-  line("{catalogs.place(problem.locale, number)}: {key}: {words}")
+  "{safe(catalogs.place(problem.locale, number))}: {safe(key)}: {safe(words)}\n"
 }
 
 // Returns the line that's at fault, if there is one, and what's wrong.

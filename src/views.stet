@@ -1,12 +1,29 @@
 // What the prompt shows: a message, a list of matches, and the locales' rules.
 import unicode
 import ./catalogs { Catalog }
-import ./check
+import ./check { is_valid }
 import ./plural { Category }
 import ./report
 
+// The last line tells the translator that the message is valid.
+pub spec fn calls_valid(shown: [u8]) -> Bool { shown.ends_with("\nValid in every locale.\n") }
+
 // Shows a message in every locale, and then its problems.
 pub fn message(catalog: Catalog, key: Str) -> Text {
+  claim calls_valid(result.bytes) == is_valid(catalog, key)
+  claim result.ends_with(report.problem_lines(key, check.problems(catalog, key)))
+
+  shown = report.line(key) + indented(form_rows(catalog, key))
+  problems = check.problems(catalog, key)
+  if problems.is_empty() { return shown + "Valid in every locale.\n" }
+
+  lines = report.problem_lines(key, problems)
+  proof report.still_ends_in_problem(shown.bytes, lines.bytes)
+  proof problem_is_no_verdict(shown.bytes + lines.bytes)
+  shown + lines
+}
+
+fn form_rows(catalog: Catalog, key: Str) -> List<List<Text>> {
   var rows = List<List<Text>>()
   for locale in catalog.locales {
     forms = locale.forms(key)
@@ -17,14 +34,22 @@ pub fn message(catalog: Catalog, key: Str) -> Text {
     }
   }
 
-  problems = check.problems(catalog, key)
-  verdict = if problems.is_empty() {
-    report.line("Valid in every locale.")
-  } else {
-    problems.map(problem => report.problem_line(key, problem)).join("")
-  }
+  rows
+}
 
-  report.line(key) + indented(rows) + verdict
+proof fn problem_is_no_verdict(text: [u8]) {
+  require report.ends_in_problem(text)
+  claim not calls_valid(text)
+
+  // The verdict begins with a line break, and has no colon after that.
+  spec verdict = "\nValid in every locale.\n".bytes
+  spec start = text.size - verdict.size
+  if calls_valid(text) {
+    prove text[start] == '\n'
+    prove every at in 0..verdict.size { verdict[at] != ':' }
+    prove every at in start..text.size { text[at] == verdict[at - start] }
+    prove every at in start..text.size { text[at] != ':' }
+  }
 }
 
 // Numbers the keys from 1, each beside its last source form, which is usually the general one.
@@ -51,5 +76,7 @@ pub fn rules(catalog: Catalog) -> Text {
 
 // The table replaces control characters, as `report.line` does.
 fn indented(rows: [List<Text>]) -> Text {
+  claim result.is_empty() or result.ends_with("\n")
+
   unicode.format_table(rows, []).lines().map(row => "  {row}\n").join("")
 }
