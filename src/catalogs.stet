@@ -19,14 +19,49 @@ pub fn place(locale: Str, line: Int?) -> Text {
   if line is some(number) { "{locale}{extension}:{number}" } else { "{locale}{extension}" }
 }
 
+// For claims: the locale that a file holds, or none if it isn't understood.
+fn locale_in(file: File) -> Locale? {
+  locales.parse(file.name.trim_suffix(extension), file.contents) catch _ { none }
+}
+
+// The catalog has a locale for each file and no other, and the one that was named is the source.
+pub spec fn is_read_from(catalog: Catalog, files: [File], source: Str) -> Bool {
+  catalog.locales[0].name == source
+    and catalog.locales.size == files.size
+    and (every file in files {
+      locale_in(file) is some(locale) and catalog.locales.has(locale)
+    })
+    and (every locale in catalog.locales {
+      any file in files { locale_in(file) == locale }
+    })
+}
+
 // Fails unless every file is understood, since a locale that was left out couldn't be checked.
 pub fn parse(files: [File], source: Str) -> Catalog fails BadCatalog {
+  claim if succeeds { is_read_from(result, files, source) }
+  claim succeeds
+    == ((any file in files { file.name == place(source, none) })
+      and every file in files { locale_in(file) is not none })
+  claim if fails BadCatalog { mistakes } { not mistakes.is_empty() }
+
   var parsed = List<Locale>(), mistakes = List<Text>()
   if not files.any(file => file.name == place(source, none)) {
     mistakes.push("{place(source, none)}: the source's file is missing; --source names another")
   }
 
-  for file in files {
+  for at, file in files {
+    invariant not mistakes.is_empty() or parsed.size == at
+    invariant not mistakes.is_empty()
+      or every done in files[..at] { locale_in(done) is some(locale) and parsed.has(locale) }
+    invariant every locale in parsed {
+      any done in files[..at] { locale_in(done) == locale }
+    }
+
+    invariant if mistakes.is_empty()
+        and any done in files[..at] { done.name == place(source, none) } {
+      parsed.size > 0 and parsed[0].name == source
+    }
+
     name = file.name.trim_suffix(extension)
     locale = locales.parse(name, file.contents) catch e {
       for mistake in e.mistakes {

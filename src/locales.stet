@@ -29,10 +29,51 @@ pub fn Locale.forms(self, key: Str) -> [Form] {
   if @messages.get(key) is some(forms) { forms } else { [] }
 }
 
+// Each key has a form, and the placeholders that are kept beside a text are the ones found in it.
+pub spec fn is_as_written(messages: Map<Text, List<Form>>) -> Bool {
+  every _, forms in messages {
+    forms.size > 0 and every form in forms { form.placeholders == placeholders.find(form.text) }
+  }
+}
+
+spec fn lines_of(contents: [u8]) -> [[u8]] {
+  (contents.strip_prefix("\u{feff}") else contents).parts('\n')
+}
+
+// The line isn't blank, a comment or a rule.
+spec fn is_entry(line: [u8]) -> Bool {
+  line.trim().first() is some(first) and first is not '#' | '@'
+}
+
+spec fn has_line(messages: Map<Text, List<Form>>, line: Int) -> Bool {
+  any _, forms in messages {
+    any form in forms { form.line == line }
+  }
+}
+
 // Fails with all of the file's mistakes, so that they can be fixed together.
 pub fn parse(name: Str, contents: [u8]) -> Locale fails BadFile {
+  claim if succeeds { result.name == name and is_as_written(result.messages) }
+
+  // No line is passed over: each one is understood, and each entry is kept.
+  claim if succeeds { Draft.add_line never failed }
+  claim if succeeds {
+    every at, bytes in lines_of(contents) {
+      if is_entry(bytes) { has_line(result.messages, at + 1) }
+    }
+  }
+
+  // A catalog is only refused for its mistakes, so without one this locale would just be left out.
+  claim if fails BadFile { mistakes } { not mistakes.is_empty() }
+
   var draft = Draft {}, mistakes = List<Mistake>(), line = 0
+  spec lines = lines_of(contents)
   for bytes in (contents.strip_prefix("\u{feff}") else contents).split('\n') {
+    invariant 0 <= line <= lines.size and _rest.remaining() == lines[line..]
+    invariant not mistakes.is_empty() or every at in 0..line {
+      if is_entry(lines[at]) { has_line(draft.messages, at + 1) }
+    }
+
     line += 1
     draft.add_line(bytes, line) catch e { mistakes.push(Mistake { line, reason: e.reason }) }
   }
@@ -62,8 +103,14 @@ type Draft {
   rule: Rule? = none,
   messages: Map<Text, List<Form>> = Map(),
 }
+  claim is_as_written(@messages)
 
 fn Draft.add_line(edit self, bytes: [u8], line: Int) {
+  claim if succeeds and is_entry(bytes) { has_line(@messages, line) }
+  claim every earlier: Int {
+    if has_line(old @messages, earlier) { has_line(@messages, earlier) }
+  }
+
   text = bytes.trim().utf8() else fail BadLine { reason: "this line isn't UTF-8" }
   if text.is_empty() or text.starts_with("#") { return }
   if text.starts_with("@") { @add_rule(text) } else { @add_form(text, line) }
