@@ -4,7 +4,7 @@ must be proved
 import cli
 import io
 import ./browse
-import ./catalogs { BadCatalog }
+import ./catalogs { BadCatalog, Catalog }
 import ./check
 import ./folder
 import ./report
@@ -21,7 +21,30 @@ type Command =
 
 Options is cli.Cli { source as "--source LOCALE", command as "COMMAND" }
 
+// Nothing is written, moved or removed, whatever package.stet allows.
+claim never uses files except [files.read]
+claim never uses programs
+
+// What `check` owes the translator, once it has read this catalog.
+spec fn is_truthful(code: u8, printed: [u8]?, catalog: Catalog) -> Bool {
+  is_all_valid = every key in catalog.keys() { check.is_valid(catalog, key) }
+  code == (if is_all_valid { 0 } else { 1 })
+    and printed is some(text)
+    and text == report.check_results(catalog, check.findings(catalog)).bytes
+    and text.ends_with(report.tally(catalog))
+}
+
+spec fn has_checked(code: u8, path: Path, source: Str) -> Bool {
+  any folder.read_files(from) returned files {
+    from == path
+      and catalogs.parse(files, source) returns catalog
+      and is_truthful(code, io.printed(), catalog)
+  }
+}
+
 fn run_check(path: Path, source: Str) -> u8 {
+  claim if succeeds { has_checked(result, path, source) }
+
   catalog = catalogs.parse(folder.read_files(path), source)
   findings = check.findings(catalog)
   io.write_stdout(report.check_results(catalog, findings))
@@ -39,6 +62,19 @@ fn run(options: Options) -> u8 {
 }
 
 fn main() -> u8 {
+  // `check` tells the truth about the folder that was named, or else exits with 2.
+  claim cli.read<Options> failed _ or any cli.read<Options>(_, _, _, _, _) returned options {
+    if options.command is :check(named) {
+      if folder.read_files failed _ or catalogs.parse failed _ {
+        result == 2 and io.write_stdout never called
+      } else if io.write_stdout failed _ {
+        result == 2
+      } else {
+        has_checked(result, named.path(), options.source)
+      }
+    }
+  }
+
   options = cli.read<Options>("msgcheck") catch e { return cli.report(e) }
   run(options) catch e {
     match e {

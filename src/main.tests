@@ -50,6 +50,13 @@ test "--source chooses the source" with scenarios {
   })
 }
 
+test "a mistyped command line can't pass for a valid catalog" with scenarios {
+  with_catalog(() => {
+    result = run_command(each("", "check", "chek app", "check app app", "check app --source"))
+    expect result.exit_code == 2 and result.stdout == "" and result.stderr != ""
+  })
+}
+
 test "nothing is called valid if a file can't be read or understood" with scenarios {
   with_catalog(() => {
     expect run_command("check gone")
