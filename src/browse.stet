@@ -12,6 +12,8 @@ import ./session { Session }
 const prompt_label = "> "
 
 pub fn run(path: Path, source: Str) {
+  claim never uses Session.answer except [respond]
+
   var current = Session(folder.read_files(path), source)
   if not Terminal.is_terminal(:input) { return read_plain_lines(edit current, path, label: "") }
 
@@ -64,6 +66,19 @@ fn read_plain_lines(edit current: Session, path: Path, label: Str) {
 // The translator edits the files between lines, so each answer starts by reading them again. If
 // that fails there's no answer, since one from the old files could call a broken message valid.
 fn respond(edit current: Session, path: Path, typed: Str) {
+  claim before Session.answer(asked, line) {
+    line == typed
+      and last folder.read_files(from) returned files
+      and from == path
+      and asked.files == files
+  }
+
+  claim before io.write_stdout(text) {
+    last Session.answer returned answer and text == answer.bytes
+  }
+
+  claim io.write_stdout called or io.print_error called
+
   current.refresh(folder.read_files(path)) catch e {
     match e {
       BadCatalog(bad) => io.print_error(report.mistakes(bad).trim_end())

@@ -1,7 +1,7 @@
 // These tests run the real main on a simulated machine.
 import extra/tui
 import server/scenarios {
-  HostProcess, CommandResult, becomes_true, run_command, start_command, write_file,
+  HostProcess, CommandResult, becomes_true, remove_file, run_command, start_command, write_file,
 }
 
 const english = """
@@ -115,6 +115,32 @@ test "browse follows edits, and gives no answer while a file is broken" with sce
   })
 }
 
+test "browse sees locales come and go, keeps its source, and survives a failed read"
+    with scenarios {
+  with_catalog(() => {
+    process = start_command("browse app --source ja")
+    var printed = ""
+
+    write_file("app/de.messages", `hello = Hallo, {user:text}`)
+    printed.add("de.messages: files: not translated\n")
+    printed.add("Checked 2 messages in ja, de, en: 1 valid, 1 with problems.\n")
+    process.type_text(":check\n")
+    expect becomes_true(1s, () => process.stdout() == printed)
+
+    remove_file("app/de.messages")
+    printed.add("Checked 2 messages in ja, en: 2 valid, 0 with problems.\n")
+    process.type_text(":check\n")
+    expect becomes_true(1s, () => process.stdout() == printed)
+
+    write_file("app/fr.messages/inner", "")
+    process.type_text("hello\n")
+    process.close_input()
+    expect process.wait_for_exit(1s) == 0
+    expect process.stdout() == printed
+    expect process.stderr().contains("app/fr.messages")
+  })
+}
+
 fn screen(process: HostProcess) -> Text {
   var pane = tui.Pane.new(80, 40, 0)
   _ = pane.push(process.terminal_output().bytes)
@@ -139,6 +165,17 @@ test "a terminal has completion and history, and Ctrl-C only drops the line" wit
     press(process, " fi\t", "> :find files")
     press(process, "\r", "Type a number to see that message.\n>")
     process.type_text(each("\u{4}", ":quit\r"))
+    expect process.wait_for_exit(1s) == 0
+  })
+}
+
+test "a terminal that's too simple for the editor still has a prompt" with scenarios {
+  files = [("app/en.messages", english.bytes)]
+  scenarios.run(main, autostart: false, settings: ["TERM=dumb"], files: files, () => {
+    process = start_command("browse app", has_terminal: true)
+    press(process, "", "2 messages in en. Type a few words to search, or :help.\n>")
+    press(process, "hello\r", "Valid in every locale.\n>")
+    process.type_text(":quit\r")
     expect process.wait_for_exit(1s) == 0
   })
 }

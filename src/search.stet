@@ -3,9 +3,12 @@ import extra/fuzzy
 import ./catalogs { Catalog }
 
 // Each key has one haystack, so that a query can mix fragments of the key and of the text.
-pub type Index { keys: List<Text>, haystacks: List<Text> } where keys.size == haystacks.size
+pub type Index { pub readonly keys: List<Text>, haystacks: List<Text> }
+  where keys.size == haystacks.size
 
 pub fn Index.new(catalog: Catalog) -> Index {
+  claim result.keys == catalog.keys()
+
   keys = catalog.keys()
   haystacks = keys.map(key => {
     key + " " + catalog.source().forms(key).map(form => form.text).join(" ")

@@ -1,5 +1,5 @@
 // Answers the lines that are typed at the prompt.
-import ./catalogs { Catalog, File }
+import ./catalogs { Catalog, File, is_read_from }
 import ./check
 import ./report
 import ./search
@@ -17,19 +17,31 @@ table Command | usage: Str    | summary: Str {
 
 // `listed` has keys and not positions, so that a pick is still right after the files have changed.
 pub type Session {
-  files: List<File>,
-  catalog: Catalog,
+  pub readonly files: List<File>,
+  pub readonly catalog: Catalog,
   index: search.Index,
   listed: List<Text> = [],
 }
+  // Neither the catalog nor the index can fall behind the files.
+  claim is_read_from(@catalog, @files, @catalog.locales[0].name)
+  claim every key: Text {
+    @index.keys.has(key) == any locale in @catalog.locales { locale.messages.has(key) }
+  }
 
 pub fn Session.new(take files: List<File>, source: Str) -> Session {
+  claim if succeeds {
+    result.files == files and result.catalog.locales[0].name == source
+  }
+
   catalog = catalogs.parse(files, source)
   Session { files, index: search.Index(catalog), catalog }
 }
 
 // Takes in the files as they are now. If they can't be understood, it fails and changes nothing.
 pub fn Session.refresh(edit self, take files: List<File>) {
+  claim if succeeds { @files == files } else { identical(self, old self) }
+  claim @listed == old @listed and @catalog.locales[0].name == old @catalog.locales[0].name
+
   if files == @files { return }
 
   fresh = Session(files, @catalog.source().name)
@@ -53,7 +65,23 @@ fn command_in(typed: Str) -> Command? {
   Command.from_name(try (try typed.words().first()).strip_prefix(":"))
 }
 
+// A number in the list means the key beside it, and any other word means itself.
+spec fn Session.key_meant_by(self, word: Str) -> Text {
+  if word.parse_digits(10) is some(number) and 1 <= number <= @listed.size {
+    @listed[number - 1]
+  } else {
+    word
+  }
+}
+
 pub fn Session.answer(edit self, typed: Str) -> Text {
+  claim identical(self, Session { ..old self, listed: @listed })
+  claim if typed.word_list() is [word]
+      and word[0] != ':'
+      and @index.keys.has((old self).key_meant_by(word)) {
+    result == views.message(@catalog, (old self).key_meant_by(word))
+  }
+
   words = typed.words().list()
   [first, ..] = words else return ""
   if not first.starts_with(":") { return @answer_query(words.join(" ")) }
@@ -79,6 +107,10 @@ fn Session.answer_query(edit self, query: Str) -> Text {
 }
 
 fn Session.list(edit self, fragments: Str) -> Text {
+  // The numbers that can be picked are the ones that were last shown.
+  claim (@listed == old @listed and result == report.line("No message matches."))
+    or result.starts_with(views.matches(@catalog, @listed))
+
   found = @index.find(fragments)
   if found.is_empty() { return report.line("No message matches.") }
 

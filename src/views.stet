@@ -10,6 +10,7 @@ pub spec fn calls_valid(shown: [u8]) -> Bool { shown.ends_with("\nValid in every
 
 // Shows a message in every locale, and then its problems.
 pub fn message(catalog: Catalog, key: Str) -> Text {
+  claim result.starts_with(report.line(key) + indented(form_rows(catalog, key)))
   claim calls_valid(result.bytes) == is_valid(catalog, key)
   claim result.ends_with(report.problem_lines(key, check.problems(catalog, key)))
 
@@ -24,6 +25,14 @@ pub fn message(catalog: Catalog, key: Str) -> Text {
 }
 
 fn form_rows(catalog: Catalog, key: Str) -> List<List<Text>> {
+  claim every locale in catalog.locales {
+    every form in locale.forms(key) {
+      any row in result {
+        row is [name, text] and name == locale.name and text.ends_with(form.text)
+      }
+    }
+  }
+
   var rows = List<List<Text>>()
   for locale in catalog.locales {
     forms = locale.forms(key)
