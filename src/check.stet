@@ -1,6 +1,6 @@
 // Decides whether a message is valid, by putting it through both checks in every locale.
 import ./catalogs { Catalog }
-import ./form_check { has_right_forms }
+import ./form_check { Change, asks_for, has_right_forms, is_needed }
 import ./locales { Form, Locale }
 import ./placeholder_check { agree }
 import ./placeholders { Placeholder }
@@ -115,10 +115,30 @@ pub fn findings(catalog: Catalog) -> List<Finding> {
   found
 }
 
+spec fn tells(found: [Problem], name: Str, change: Change) -> Bool {
+  any problem in found {
+    problem.locale == name and problem.fault is :form(fault) and asks_for(fault, change)
+  }
+}
+
+// A locale that lacks the whole message is only told that.
+spec fn should_make(change: Change, locale: Locale, key: Str, source: [Form]) -> Bool {
+  (any form in source { form.category is not none })
+    and locale.forms(key).size > 0
+    and is_needed(change, locale.forms(key), locale.rule)
+}
+
 // Returns what's wrong with one of the catalog's messages, a locale at a time.
 pub fn problems(catalog: Catalog, key: Str) -> List<Problem> {
   require catalog.locales.any(locale => not locale.forms(key).is_empty())
   claim result.is_empty() == is_valid(catalog, key)
+
+  // Each locale is told of exactly the plural forms that it should add or remove.
+  claim every name: Text, change: Change {
+    tells(result, name, change) == any locale in catalog.locales {
+      locale.name == name and should_make(change, locale, key, catalog.locales[0].forms(key))
+    }
+  }
 
   source = catalog.source().forms(key)
   if source.is_empty() { return strays(catalog, key) }
@@ -129,6 +149,12 @@ pub fn problems(catalog: Catalog, key: Str) -> List<Problem> {
   for at, locale in catalog.locales {
     invariant found.is_empty() == every done in catalog.locales[..at] {
       passes(done.forms(key), done.rule, is_plural, declared)
+    }
+
+    invariant every name: Text, change: Change {
+      tells(found, name, change) == any done in catalog.locales[..at] {
+        done.name == name and should_make(change, done, key, source)
+      }
     }
 
     own = faults(locale.forms(key), locale.rule, is_plural, declared)
@@ -193,6 +219,10 @@ spec fn fits(form: Form, declared: List<Placeholder>?) -> Bool {
 
 fn faults(forms: [Form], rule: Rule, is_plural: Bool, declared: List<Placeholder>?) -> List<Fault> {
   claim result.is_empty() == passes(forms, rule, is_plural, declared)
+  claim every change: Change {
+    (any fault in result { fault is :form(inner) and asks_for(inner, change) })
+      == (is_plural and forms.size > 0 and is_needed(change, forms, rule))
+  }
 
   if forms.is_empty() { return [:untranslated] }
 
@@ -202,6 +232,7 @@ fn faults(forms: [Form], rule: Rule, is_plural: Bool, declared: List<Placeholder
 
 fn text_faults(form: Form, declared: List<Placeholder>?) -> List<Fault> {
   claim result.is_empty() == fits(form, declared)
+  claim every fault in result { fault is not :form(_) }
 
   match form.placeholders {
     :malformed(reason) => [:malformed(reason, form.line)]

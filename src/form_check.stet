@@ -37,9 +37,36 @@ pub spec fn has_right_forms(forms: [Form], rule: Rule, is_plural_message: Bool) 
     }
 }
 
+// A change to a message's plural forms.
+pub spec type Change = add(Category) | remove(Category)
+
+pub spec fn asks_for(fault: Fault, change: Change) -> Bool {
+  match change {
+    :add(category) => fault is :missing(named, _, _) and named == category
+    :remove(category) => fault is :never_used(named, _) and named == category
+  }
+}
+
+pub spec fn is_needed(change: Change, forms: [Form], rule: Rule) -> Bool {
+  match change {
+    :add(category) => can_produce(rule, category)
+      and every form in forms { form.category != category }
+    :remove(category) => not can_produce(rule, category)
+      and any form in forms { form.category == category }
+  }
+}
+
 pub fn faults(forms: [Form], rule: Rule, is_plural_message: Bool) -> List<Fault> {
   proved require forms.size > 0
   claim result.is_empty() == has_right_forms(forms, rule, is_plural_message)
+  claim every change: Change {
+    (any fault in result { asks_for(fault, change) })
+      == (is_plural_message and is_needed(change, forms, rule))
+  }
+
+  claim every fault in result {
+    if fault is :missing(category, example, _) { assigns(rule.clauses, example, category) }
+  }
 
   var found = if is_plural_message {
     missing_forms(forms, rule, forms[0].line)
@@ -55,6 +82,12 @@ pub fn faults(forms: [Form], rule: Rule, is_plural_message: Bool) -> List<Fault>
           and every j in 0..i { forms[i].category != forms[j].category }
       })
 
+    invariant every change: Change {
+      (any fault in found { asks_for(fault, change) })
+        == (is_plural_message
+          and is_needed(change, if change is :add(_) { forms } else { forms[..at] }, rule))
+    }
+
     if form_fault(form, forms[..at], rule, is_plural_message) is some(fault) { found.push(fault) }
   }
 
@@ -66,6 +99,11 @@ fn missing_forms(forms: [Form], rule: Rule, line: Int) -> List<Fault> {
     if can_produce(rule, category) {
       any form in forms { form.category == category }
     }
+  }
+
+  claim every change: Change {
+    (any fault in result { asks_for(fault, change) })
+      == (change is :add(_) and is_needed(change, forms, rule))
   }
 
   Category.all.filter_map(category => {

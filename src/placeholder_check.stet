@@ -21,9 +21,22 @@ pub spec fn agree(a: [Placeholder], b: [Placeholder]) -> Bool {
     })
 }
 
+// What a fault tells the translator is so.
+pub spec fn is_true(told: Fault, used: [Placeholder], declared: [Placeholder]) -> Bool {
+  match told {
+    :missing(wanted) => declared.has(wanted) and every found in used { found.name != wanted.name }
+    :extra(found) => used.has(found) and every wanted in declared { wanted.name != found.name }
+    :wrong_type(found, wanted) => used.has(found)
+      and declared.has(wanted)
+      and found.name == wanted.name
+      and found.type_name != wanted.type_name
+  }
+}
+
 // Order doesn't matter, since languages put their words in different orders.
 pub fn faults(used: [Placeholder], declared: [Placeholder]) -> List<Fault> {
   claim result.is_empty() == agree(used, declared)
+  claim every told in result { is_true(told, used, declared) }
 
   missing = declared.filter(wanted => not used.any(found => found.name == wanted.name))
   missing.map(wanted => Fault.missing(wanted)) + used.filter_map(found => fault(found, declared))
