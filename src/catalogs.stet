@@ -12,7 +12,12 @@ pub data Catalog { locales: List<Locale> } where locales.size > 0
 pub data BadCatalog { mistakes: List<Text> }
 
 // Hidden files are left out, since editors keep their locks and drafts in them.
-pub fn is_locale_file(name: Str) -> Bool { name.ends_with(extension) and not name.starts_with(".") }
+pub fn is_locale_file(name: Str) -> Bool {
+  // A locale that this passed over would go unchecked, with every other claim still true.
+  claim if name.ends_with(".messages") and name[0] != '.' { result }
+
+  name.ends_with(extension) and not name.starts_with(".")
+}
 
 // Names a locale's file, or a line of it, in the way that editors understand.
 pub fn place(locale: Str, line: Int?) -> Text {

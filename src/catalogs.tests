@@ -1,6 +1,7 @@
 import ./samples { catalog_of, files_of }
 
-expect is_locale_file("pt-BR.messages")
+expect is_locale_file(each("pt-BR.messages", "pt_BR.messages", "EN.messages", "en.old.messages"))
+expect not is_locale_file(each("messages", "old-messages", "en.messages.bak"))
 expect not is_locale_file(each("README", "en.messages~", ".#en.messages", ".messages"))
 
 test "the source and its keys come first" {

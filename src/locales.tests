@@ -38,6 +38,13 @@ test "every bad line is reported" {
   ]
 }
 
+test "a key has no spaces, brackets or control characters" {
+  key = each("a]", "a\tb", "a\u{a0}b", "a\u{1b}b", "a\u{202e}b", "a [one]", "[one]")
+  expect mistakes("en", "{key} = x") == ["1: expected a key, with no spaces or brackets"]
+}
+
+expect mistakes("en", "@pluralone: n = 1") == ["1: only @plural may start with @"]
+
 expect mistakes("en", concat(["a = x\nb = ", [u8(0xe9)]])) == ["2: this line isn't UTF-8"]
 expect mistakes("en", "@plural other\n@plural other") == ["2: the file already has a @plural line"]
 
@@ -52,4 +59,51 @@ test "a damaged file is read, or refused with a reason" (position: u16, new_byte
   index = Int(position) % contents.size
   if new_byte is some(byte) { contents[index] = byte } else { contents.truncate(index) }
   _ = parse("tlh", contents) catch e { expect not e.mistakes.is_empty() }
+}
+
+// Keys that a careless reader would mix up, or take for something else.
+table Name | key: Str {
+  lower    | "a.b"
+  capital  | "A.b"
+  dotted   | "a.b."
+  marked   | "a#@:"
+  number   | "1"
+  cyrillic | "ключ"
+}
+
+table Gap | text: Str {
+  tight   | ""
+  space   | " "
+  mixed   | " \t "
+}
+
+type Line = entry(Name, Category?, Text, Gap) | comment(Text, Gap) | blank(Gap)
+
+fn one_line(text: Str) -> Text { text.replace("\n", " ").trim() }
+
+test "a file reads back as it was written" (lines: List<Line>, is_from_windows: Bool) {
+  var written = List<Text>(), expected = Map<Text, List<Form>>()
+  for at, line in lines {
+    match line {
+      :entry(name, category, words, gap) => {
+        text = one_line(words)
+        label = if category is some(plural) { "{name.key}[{plural.name}]" } else { "{name.key}" }
+        written.push("{gap.text}{label}{gap.text}={gap.text}{text}{gap.text}")
+        form = Form { category, text, placeholders: placeholders.find(text), line: at + 1 }
+        expected.get_or_insert(name.key, []).push(form)
+      }
+      :comment(words, gap) => written.push("{gap.text}#a = {one_line(words)}")
+      :blank(gap) => written.push(gap.text)
+    }
+  }
+
+  contents = if is_from_windows { "\u{feff}" + written.join("\r\n") } else { written.join("\n") }
+  messages = parse("en", contents).messages
+  expect messages == expected
+  expect messages.keys() == expected.keys()
+}
+
+test "a backslash at the end of a text doesn't join it to the next line" {
+  locale = parse("en", "a = x\\n \\\nb = y")
+  expect locale.forms("a")[0].text == "x\\n \\" and locale.forms("b")[0].text == "y"
 }

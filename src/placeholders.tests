@@ -9,6 +9,7 @@ expect shown(each("", "Hello", `{{not:one}}`)) == ""
 expect shown(`{n:int} files for { user : text }`) == `{n:int} {user:text}`
 expect shown(`{{{n:int}}}`) == `{n:int}`
 expect shown(`{n:int} {n:int} {n:text}`) == `{n:int} {n:text}`
+expect shown(`{n:int} {N:int} {n:Int}`) == `{n:int} {N:int} {n:Int}`
 expect shown(`{имя:text}`) == `{имя:text}`
 expect shown(each(`{n:int`, `{a {n:int}`, `{`)) == `a { isn't closed; write {{ for a brace`
 expect shown(each(`n:int}`, `{n:int}}`)) == `a } closes nothing; write }} for a brace`
@@ -16,6 +17,12 @@ expect shown(each(`n:int}`, `{n:int}}`)) == `a } closes nothing; write }} for a 
 test "a placeholder needs one name and one type" {
   text = each(`{}`, `{n}`, `{n:}`, `{:int}`, `{n:int:x}`, `{first name:text}`)
   expect shown(text) == text + ` should be {name:type}`
+}
+
+test "the last of many placeholders is found, and so is a slip after them" {
+  text = List.filled_by(300, n => "\{p{n}:int}").join(" ")
+  expect shown(text) == text
+  expect shown(text + ` {last}`) == `{last} should be {name:type}`
 }
 
 table Name | text: Str {

@@ -9,6 +9,11 @@ test "and binds tighter than or" {
   expect rule.example(:few) == 3
 }
 
+test "a category can have any number of conditions" {
+  expect parse("few: n != 0 and n != 1 and n != 2 and n != 3").example(:few) == 4
+  expect parse("few: n = 9 or n = 8 or n = 7 or n = 6").example(:few) == 6
+}
+
 test "other may be named last, or alone" {
   expect parse("one: n = 1; other").clauses == parse("one:n=1").clauses
   expect parse("other").examples.map(example => example.category) == [:other]
