@@ -18,6 +18,8 @@ test "every locale has to have the message" {
 test "a key that the source lacks is reported where it's written" {
   expect problems_of([("en", ""), ("de", "b = x\na = x"), ("ja", "")])
     == [problem("de", :not_in_source(2))]
+  expect problems_of([("en", ""), ("de", "b = x\na = x"), ("ja", "a = x")])
+    == [problem("de", :not_in_source(2)), problem("ja", :not_in_source(1))]
 }
 
 test "both checks are made, even when the first fails" {

@@ -93,6 +93,13 @@ test "browse answers each line of a pipe, until :quit or the end" with scenarios
   })
 }
 
+test "browse goes on after a line that isn't UTF-8" with scenarios {
+  with_catalog(() => {
+    expect run_command("browse app", input: concat([[u8(0xff)], "\n:check\n"])).stdout
+      == "No message matches.\nChecked 2 messages in en, ja: 2 valid, 0 with problems.\n"
+  })
+}
+
 test "browse follows edits, and gives no answer while a file is broken" with scenarios {
   with_catalog(() => {
     process = start_command("browse app")
@@ -165,6 +172,16 @@ test "a terminal has completion and history, and Ctrl-C only drops the line" wit
     press(process, " fi\t", "> :find files")
     press(process, "\r", "Type a number to see that message.\n>")
     process.type_text(each("\u{4}", ":quit\r"))
+    expect process.wait_for_exit(1s) == 0
+  })
+}
+
+test "Tab after a space starts a new word" with scenarios {
+  scenarios.run(main, autostart: false, files: [("app/en.messages", "hello = Hi")], () => {
+    process = start_command("browse app", has_terminal: true)
+    press(process, "", ">")
+    press(process, ":find \t", "> :find hello")
+    process.type_text("\u{3}\u{4}")
     expect process.wait_for_exit(1s) == 0
   })
 }

@@ -13,3 +13,9 @@ expect faults([count_as_text], [count]) == [:wrong_type(count_as_text, count)]
 test "one right use doesn't excuse a wrong one" {
   expect faults([count, count_as_text], [count]) == [:wrong_type(count_as_text, count)]
 }
+
+test "every fault in a text is listed" {
+  day = Placeholder { name: "day", type_name: "date" }
+  expect faults([count_as_text, capital_count], [day, count, user])
+    == [:missing(day), :missing(user), :wrong_type(count_as_text, count), :extra(capital_count)]
+}

@@ -49,3 +49,16 @@ test "a catalog can't send the terminal an escape code" {
   expect results([("en", "a = \{\u{1b}[2J}")])[0]
     == "en.messages:1: a: \{\u{fffd}[2J} should be \{name:type}"
 }
+
+test "a file's name can't add a line of its own" {
+  name = "x\nValid in every locale.\n"
+  shown = "x\u{fffd}Valid in every locale.\u{fffd}"
+  expect results([("en", "a = x"), (name, "@plural other")]) == [
+    "{shown}.messages: a: not translated",
+    "Checked 1 message in en, {shown}: 0 valid, 1 with problems.",
+  ]
+}
+
+test "every mistake is listed, each on one line" {
+  expect mistakes(BadCatalog { mistakes: ["a\nb", "\u{1b}c"] }) == "a\u{fffd}b\n\u{fffd}c\n"
+}

@@ -21,6 +21,17 @@ test "the best match is first" {
   expect sample().find("del").first() == "photo.delete"
 }
 
+test "a close match comes before a scattered one that's earlier in the file" {
+  index = Index(catalog_of([("en", "a = Some albums vanished entirely\nb = Save")]))
+  expect index.find("save") == ["b", "a"]
+}
+
+test "case only matters once there's a capital" {
+  index = Index(catalog_of([("en", "a = Open\nb = open")]))
+  expect index.find("open").sorted() == ["a", "b"]
+  expect index.find("Open") == ["a"]
+}
+
 expect sample().find("café menu") == ["menu.cafe"]
 expect sample().find("zzz").is_empty()
 expect sample().find("old.k") == ["old.key"]

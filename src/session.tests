@@ -32,6 +32,29 @@ test "only the matches that were listed can be picked" {
   expect session.answer("11") == "No message matches.\n"
 }
 
+test "the hint counts every match, and only when some weren't listed" {
+  (count, hint) = each(
+    (10, "Type a number to see that message."),
+    (11, "The best 10 of 11. Type a number to see one, or search for more words."),
+    (1200, "The best 10 of 1,200. Type a number to see one, or search for more words."),
+  )
+
+  var session = session_of(List.filled_by(count, n => "key.{n} = x").join("\n"))
+  expect session.answer("key").lines()[10..] == [hint]
+}
+
+test "every word narrows a search, even after a key or a number" {
+  var session = session_of("red = Car\nred.b = Bus 1\nblue = Bus\ngreen = Car 1")
+  _ = session.answer("red")
+  expect session.answer(each("red bus", "bus red", "1 bus", ":find red bus"))
+    == "   1  red.b  Bus 1\nType a number to see that message.\n"
+}
+
+test "a command is completed from its start" {
+  expect session_of("a = A").complete(":h") == [":help"]
+  expect session_of("a = A").complete(":").size == Command.all.size
+}
+
 test "a pick keeps its meaning when the files change" {
   var session = session_of("key.a = A\nkey.b = B")
   _ = session.answer("key")
