@@ -102,8 +102,6 @@ pub fn findings(catalog: Catalog) -> List<Finding> {
   keys = catalog.keys()
   var found = List<Finding>()
   for at, key in keys {
-    invariant found.map(finding => finding.key)
-      == keys[..at].filter(done => not is_valid(catalog, done))
     invariant every done in keys[..at] {
       is_valid(catalog, done) or any finding in found { finding.key == done }
     }

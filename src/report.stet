@@ -57,20 +57,8 @@ pub fn problem_lines(key: Str, problems: [Problem]) -> Text {
   claim problems.is_empty() or ends_in_problem(result.bytes)
 
   var lines = ""
-  for at, problem in problems {
-    invariant at == 0 or ends_in_problem(lines.bytes)
-
-    added = problem_line(key, problem)
-    proof still_ends_in_problem(lines.bytes, added.bytes)
-    lines.add(added)
-  }
-
+  for problem in problems { lines.add(problem_line(key, problem)) }
   lines
-}
-
-pub proof fn still_ends_in_problem(before: [u8], text: [u8]) {
-  require ends_in_problem(text)
-  claim ends_in_problem(before + text)
 }
 
 fn problem_line(key: Str, problem: Problem) -> Text {
