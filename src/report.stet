@@ -20,9 +20,11 @@ pub spec fn tally(catalog: Catalog) -> [u8] {
 pub fn check_results(catalog: Catalog, findings: [Finding]) -> Text {
   proved require are_findings(findings, catalog)
   claim result.bytes.ends_with(tally(catalog))
-  claim result.bytes.starts_with(
-    findings.flat_map(finding => problem_lines(finding.key, finding.problems).bytes)
-  )
+  claim result.bytes
+    == findings.flat_map(finding => problem_lines(finding.key, finding.problems).bytes)
+      + "Checked ".bytes
+      + safe(contents(catalog)).bytes
+      + tally(catalog)
 
   var output = ""
   for finding in findings { output.add(problem_lines(finding.key, finding.problems)) }

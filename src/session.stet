@@ -76,6 +76,11 @@ spec fn Session.key_meant_by(self, word: Str) -> Text {
 
 pub fn Session.answer(edit self, typed: Str) -> Text {
   claim identical(self, Session { ..old self, listed: @listed })
+  claim @listed == old @listed or result.starts_with(views.matches(@catalog, @listed))
+  claim if typed.word_list() == [":check"] {
+    result == report.check_results(@catalog, check.findings(@catalog))
+  }
+
   claim if typed.word_list() is [word]
       and word[0] != ':'
       and @index.keys.has((old self).key_meant_by(word)) {
