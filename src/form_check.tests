@@ -23,3 +23,9 @@ test "a form can't be repeated or empty" {
   expect faults_in("en", "a[one] = x\na[other] =\na[one] = x", true) == [:blank(2), :repeated(3)]
   expect faults_in("en", "a =  \na = x", false) == [:blank(1), :repeated(2)]
 }
+
+test "a text of only spaces or invisible characters is empty" {
+  text = each("\u{3000}", "\u{a0}", "\u{200b}", "\u{200f}", "\u{2068} \u{2069}", "\u{0}\u{0}")
+  expect faults_in("ja", "a = {text}", false) == [:blank(1)]
+  expect faults_in("ja", "a[other] = {text}", true) == [:blank(1)]
+}
