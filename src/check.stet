@@ -5,6 +5,7 @@ import ./locales { Form, Locale }
 import ./placeholder_check { agree }
 import ./placeholders { Placeholder }
 import ./plural { Category, Count, Rule, assigns }
+import ./visibility { is_legible }
 
 pub data Problem { locale: Text, fault: Fault }
 
@@ -44,7 +45,7 @@ pub proof fn every_reader_is_served(
   require is_valid(catalog, key), catalog.locales.has(locale)
   require assigns(locale.rule.clauses, count, category)
   claim any form in locale.forms(key) {
-    (form.category is none or form.category == category) and not form.text.is_empty()
+    (form.category is none or form.category == category) and is_legible(form.text)
   }
 
   claim every form in locale.forms(key) {

@@ -1,6 +1,7 @@
 // The first check: a message has exactly the forms that its language needs.
 import ./locales { Form }
 import ./plural { Category, Count, Rule, assigns }
+import ./visibility { is_legible }
 
 pub type Fault =
   | missing(Category, example: Count, line: Int)  // The rule gives `example` this category.
@@ -21,9 +22,9 @@ spec fn can_produce(rule: Rule, category: Category) -> Bool {
 }
 
 // A plural message has one form for each category that its rule can produce, and any other message
-// has one plain text. None of them is empty.
+// has one plain text. Each gives a reader something to see.
 pub spec fn has_right_forms(forms: [Form], rule: Rule, is_plural_message: Bool) -> Bool {
-  (every form in forms { not form.text.is_empty() })
+  (every form in forms { is_legible(form.text) })
     and (every i in 0..forms.size {
       every j in 0..i { forms[i].category != forms[j].category }
     })
@@ -113,7 +114,7 @@ fn missing_forms(forms: [Form], rule: Rule, line: Int) -> List<Fault> {
 }
 
 spec fn is_wanted(form: Form, rule: Rule, is_plural_message: Bool) -> Bool {
-  not form.text.is_empty()
+  is_legible(form.text)
     and if form.category is some(category) {
       is_plural_message and can_produce(rule, category)
     } else {
