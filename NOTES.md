@@ -20,6 +20,7 @@
 - A message is invalid if a locale lacks it, if only translations have it, or if one of its placeholders is malformed.
 - A type is any word, and isn't interpreted. Names and types are compared exactly, and their order and repeats don't matter. A name has one type in a message.
 - A text is one line, without the spaces around it. A backslash, `#` or `=` in it is an ordinary character.
+- A text is empty if it has only spaces, of any width, and invisible characters.
 - A key has no spaces, brackets, `=` or control characters, and can't start with `#` or `@`.
 - A line that can't be understood, such as one with an unknown category, stops the whole catalog from being checked. All such lines are listed.
 - Hidden files, and those that don't end in `.messages`, are ignored.

@@ -135,6 +135,6 @@ fn form_fault(form: Form, earlier: [Form], rule: Rule, is_plural_message: Bool) 
   }
 
   if earlier.any(other => other.category == form.category) { return :repeated(form.line) }
-  if form.text.is_empty() { return :blank(form.line) }
+  if not is_legible(form.text) { return :blank(form.line) }
   none
 }
