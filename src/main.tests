@@ -73,6 +73,17 @@ test "nothing is called valid if a file can't be read or understood" with scenar
   })
 }
 
+test "messages can't go unchecked because their lines end in CR alone" with scenarios {
+  with_catalog(() => {
+    write_file("app/en.messages", each("# Greetings\rhello = Hi\r", "hello = Hi\rbye = Bye\r"))
+    write_file("app/ja.messages", "")
+    expect run_command("check app") == CommandResult {
+      exit_code: 2,
+      stderr: "en.messages:1: this line has a CR inside it; end each line with LF or CR LF\n",
+    }
+  })
+}
+
 test "browse answers each line of a pipe, until :quit or the end" with scenarios {
   with_catalog(() => {
     expect run_command("browse app", input: each("fls\n1", "fls\r\n1\r\n:quit\r\nhello\r\n"))
