@@ -63,6 +63,11 @@ pub fn parse(name: Str, contents: [u8]) -> Locale fails BadFile {
     }
   }
 
+  // Editors also start a line after a CR, so an entry could hide behind one.
+  claim if succeeds {
+    every bytes in lines_of(contents) { not bytes.trim().has('\r') }
+  }
+
   // A catalog is only refused for its mistakes, so without one this locale would just be left out.
   claim if fails BadFile { mistakes } { not mistakes.is_empty() }
 

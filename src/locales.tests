@@ -103,6 +103,28 @@ test "a file reads back as it was written" (lines: List<Line>, is_from_windows: 
   expect messages.keys() == expected.keys()
 }
 
+table Ending | text: Str {
+  lf         | "\n"
+  cr_lf      | "\r\n"
+  cr_cr_lf   | "\r\r\n"
+  cr         | "\r"
+}
+
+test "however its lines end, a file is refused or keeps every entry" (lines: List<(Bool, Ending)>) {
+  var contents = "", keys = List<Text>()
+  for at, (is_entry_line, ending) in lines {
+    contents.add(if is_entry_line { "key{at} = x{ending.text}" } else { "# x{ending.text}" })
+    if is_entry_line { keys.push("key{at}") }
+  }
+
+  locale = parse("en", contents) catch _ {
+    expect lines.any(((_, ending)) => ending == :cr)
+    return
+  }
+
+  expect locale.messages.keys() == keys
+}
+
 test "a backslash at the end of a text doesn't join it to the next line" {
   locale = parse("en", "a = x\\n \\\nb = y")
   expect locale.forms("a")[0].text == "x\\n \\" and locale.forms("b")[0].text == "y"
