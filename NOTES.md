@@ -19,6 +19,7 @@
 - A message is plural if any of its source's lines has a category. The source is checked like any other locale.
 - A message is invalid if a locale lacks it, if only translations have it, or if one of its placeholders is malformed.
 - A type is any word, and isn't interpreted. Names and types are compared exactly, and their order and repeats don't matter. A name has one type in a message.
+- A line ends with LF or CR LF. One with a CR inside it can't be understood, since some programs would start a new line there.
 - A text is one line, without the spaces around it. A backslash, `#` or `=` in it is an ordinary character.
 - A text is empty if it has only spaces, of any width, and invisible characters.
 - A key has no spaces, brackets, `=` or control characters, and can't start with `#` or `@`.

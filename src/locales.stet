@@ -79,6 +79,8 @@ pub fn parse(name: Str, contents: [u8]) -> Locale fails BadFile {
       if is_entry(lines[at]) { has_line(draft.messages, at + 1) }
     }
 
+    invariant not mistakes.is_empty() or every at in 0..line { not lines[at].trim().has('\r') }
+
     line += 1
     draft.add_line(bytes, line) catch e { mistakes.push(Mistake { line, reason: e.reason }) }
   }
@@ -111,9 +113,14 @@ type Draft {
   claim is_as_written(@messages)
 
 fn Draft.add_line(edit self, bytes: [u8], line: Int) {
+  claim if succeeds { not bytes.trim().has('\r') }
   claim if succeeds and is_entry(bytes) { has_line(@messages, line) }
   claim every earlier: Int {
     if has_line(old @messages, earlier) { has_line(@messages, earlier) }
+  }
+
+  if bytes.trim().has('\r') {
+    fail BadLine { reason: "this line has a CR inside it; end each line with LF or CR LF" }
   }
 
   text = bytes.trim().utf8() else fail BadLine { reason: "this line isn't UTF-8" }

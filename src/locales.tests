@@ -46,6 +46,10 @@ test "a key has no spaces, brackets or control characters" {
 expect mistakes("en", "@pluralone: n = 1") == ["1: only @plural may start with @"]
 
 expect mistakes("en", concat(["a = x\nb = ", [u8(0xe9)]])) == ["2: this line isn't UTF-8"]
+
+expect mistakes("en", "a = x\nb = a\ra")
+  == ["2: this line has a CR inside it; end each line with LF or CR LF"]
+
 expect mistakes("en", "@plural other\n@plural other") == ["2: the file already has a @plural line"]
 
 expect mistakes(each("en", "tlh"), "@plural one: n = 1; two: n = 1, 2")
@@ -79,7 +83,7 @@ table Gap | text: Str {
 
 type Line = entry(Name, Category?, Text, Gap) | comment(Text, Gap) | blank(Gap)
 
-fn one_line(text: Str) -> Text { text.replace("\n", " ").trim() }
+fn one_line(text: Str) -> Text { text.replace("\n", " ").replace("\r", " ").trim() }
 
 test "a file reads back as it was written" (lines: List<Line>, is_from_windows: Bool) {
   var written = List<Text>(), expected = Map<Text, List<Form>>()

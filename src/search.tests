@@ -44,6 +44,6 @@ test "completion prefers keys that start with what's typed" {
 }
 
 test "a message is found by its own text, whatever that is" (text: Text) {
-  line = text.replace("\n", " ").trim()
+  line = text.replace("\n", " ").replace("\r", " ").trim()
   expect Index(catalog_of([("en", "a = {line}")])).find(line) == ["a"]
 }
