@@ -43,6 +43,14 @@ test "a key has no spaces, brackets or control characters" {
   expect mistakes("en", "{key} = x") == ["1: expected a key, with no spaces or brackets"]
 }
 
+test "an invisible character in a key is named, since nobody could find it otherwise" {
+  expect mistakes("en", "a\u{200b}b = x") == ["1: the key has an invisible character, U+200B"]
+
+  // Joining two files that were saved on Windows leaves a byte-order mark in the middle.
+  expect mistakes("en", "\u{feff}a = x\r\n\u{feff}b = x\r\n")
+    == ["2: the key has an invisible character, U+FEFF"]
+}
+
 expect mistakes("en", "@pluralone: n = 1") == ["1: only @plural may start with @"]
 
 expect mistakes("en", concat(["a = x\nb = ", [u8(0xe9)]])) == ["2: this line isn't UTF-8"]

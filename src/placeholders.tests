@@ -19,6 +19,11 @@ test "a placeholder needs one name and one type" {
   expect shown(text) == text + ` should be {name:type}`
 }
 
+test "an invisible character in a placeholder is named" {
+  expect shown("\{n\u{200b}:int}") == "a placeholder has an invisible character, U+200B"
+  expect shown("\{n:int\u{200f}}") == "a placeholder has an invisible character, U+200F"
+}
+
 test "the last of many placeholders is found, and so is a slip after them" {
   text = List.filled_by(300, n => "\{p{n}:int}").join(" ")
   expect shown(text) == text
