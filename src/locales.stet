@@ -9,6 +9,7 @@ import ./known_rules
 import ./placeholders
 import ./plural { Category, Rule }
 import ./rule_syntax
+import ./visibility { hides_nothing }
 
 // One line of a message. It has no category unless it's a plural form.
 pub data Form { category: Category?, text: Text, placeholders: placeholders.Reading, line: Int }
@@ -54,6 +55,9 @@ spec fn has_line(messages: Map<Text, List<Form>>, line: Int) -> Bool {
 // Fails with all of the file's mistakes, so that they can be fixed together.
 pub fn parse(name: Str, contents: [u8]) -> Locale fails BadFile {
   claim if succeeds { result.name == name and is_as_written(result.messages) }
+  claim if succeeds {
+    every key, _ in result.messages { hides_nothing(key) }
+  }
 
   // No line is passed over: each one is understood, and each entry is kept.
   claim if succeeds { Draft.add_line never failed }
@@ -111,6 +115,7 @@ type Draft {
   messages: Map<Text, List<Form>> = Map(),
 }
   claim is_as_written(@messages)
+  claim every key, _ in @messages { hides_nothing(key) }
 
 fn Draft.add_line(edit self, bytes: [u8], line: Int) {
   claim if succeeds { not bytes.trim().has('\r') }

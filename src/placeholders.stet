@@ -1,5 +1,6 @@
 // Finds the placeholders in a message's text. One is written {name:type}, and {{ and }} are braces.
 import scan
+import ./visibility { hides_nothing }
 
 pub data Placeholder { name: Text, type_name: Text }
 
@@ -13,6 +14,12 @@ const braces = ascii_set(`{}`)
 
 // Lists each placeholder once, in the order that they first appear.
 pub fn find(text: Str) -> Reading {
+  claim if result is :found(all) {
+    every placeholder in all {
+      hides_nothing(placeholder.name) and hides_nothing(placeholder.type_name)
+    }
+  }
+
   var input = scan.new(text), found = Set<Placeholder>()
   loop {
     _ = input.eat_until_one_of(braces)

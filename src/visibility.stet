@@ -8,3 +8,8 @@ fn is_invisible(c: Char) -> Bool { c.is_unsafe_to_print() or unicode.is_default_
 pub fn is_legible(text: Str) -> Bool {
   text.chars.any(c => not c.is_space() and not is_invisible(c))
 }
+
+// A name with an invisible character would look the same as one without it.
+pub spec fn hides_nothing(name: Str) -> Bool {
+  every c in name.chars { not is_invisible(c) }
+}
