@@ -22,7 +22,7 @@
 - A line ends with LF or CR LF. One with a CR inside it can't be understood, since some programs would start a new line there.
 - A text is one line, without the spaces around it. A backslash, `#` or `=` in it is an ordinary character.
 - A text is empty if it has only spaces, of any width, and invisible characters.
-- A key has no spaces, brackets, `=` or control characters, and can't start with `#` or `@`.
+- A key has no spaces, brackets, `=` or invisible characters, and can't start with `#` or `@`. A placeholder with an invisible character in its name or type is malformed. Control characters, direction marks and zero-width joiners all count as invisible.
 - A line that can't be understood, such as one with an unknown category, stops the whole catalog from being checked. All such lines are listed.
 - Hidden files, and those that don't end in `.messages`, are ignored.
 - A search lists the ten best matches. Its words may come in any order, and case only matters if one has a capital.

@@ -9,7 +9,7 @@ import ./known_rules
 import ./placeholders
 import ./plural { Category, Rule }
 import ./rule_syntax
-import ./visibility { hides_nothing }
+import ./visibility { hidden_in, hides_nothing }
 
 // One line of a message. It has no category unless it's a plural form.
 pub data Form { category: Category?, text: Text, placeholders: placeholders.Reading, line: Int }
@@ -153,15 +153,18 @@ fn Draft.add_form(edit self, entry: Str, line: Int) {
     fail BadLine { reason: "expected a key, with no spaces or brackets" }
   }
 
+  if hidden_in(key) is some(code) {
+    fail BadLine { reason: "the key has an invisible character, {code}" }
+  }
+
   category: Category? = if suffix is some(bracketed) { parse_category(bracketed) } else { none }
   text = rest.trim()
   form = Form { category, text, placeholders: placeholders.find(text), line }
   @messages.get_or_insert(key, []).push(form)
 }
 
-// An invisible character would make two different keys look the same.
 fn is_key(key: Str) -> Bool {
-  not key.is_empty() and not key.chars.any(c => c == ']' or c.is_space() or c.is_unsafe_to_print())
+  not key.is_empty() and not key.chars.any(c => c == ']' or c.is_space())
 }
 
 // Reads what follows the opening bracket.

@@ -38,13 +38,15 @@ test "every bad line is reported" {
   ]
 }
 
-test "a key has no spaces, brackets or control characters" {
-  key = each("a]", "a\tb", "a\u{a0}b", "a\u{1b}b", "a\u{202e}b", "a [one]", "[one]")
+test "a key has no spaces or brackets" {
+  key = each("a]", "a\tb", "a\u{a0}b", "a [one]", "[one]")
   expect mistakes("en", "{key} = x") == ["1: expected a key, with no spaces or brackets"]
 }
 
 test "an invisible character in a key is named, since nobody could find it otherwise" {
   expect mistakes("en", "a\u{200b}b = x") == ["1: the key has an invisible character, U+200B"]
+  expect mistakes("en", "a\u{1b}b = x") == ["1: the key has an invisible character, U+001B"]
+  expect mistakes("en", "a\u{202e}b = x") == ["1: the key has an invisible character, U+202E"]
 
   // Joining two files that were saved on Windows leaves a byte-order mark in the middle.
   expect mistakes("en", "\u{feff}a = x\r\n\u{feff}b = x\r\n")

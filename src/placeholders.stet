@@ -1,6 +1,6 @@
 // Finds the placeholders in a message's text. One is written {name:type}, and {{ and }} are braces.
 import scan
-import ./visibility { hides_nothing }
+import ./visibility { hidden_in, hides_nothing }
 
 pub data Placeholder { name: Text, type_name: Text }
 
@@ -22,6 +22,10 @@ pub fn find(text: Str) -> Reading {
 
   var input = scan.new(text), found = Set<Placeholder>()
   loop {
+    invariant every placeholder in found {
+      hides_nothing(placeholder.name) and hides_nothing(placeholder.type_name)
+    }
+
     _ = input.eat_until_one_of(braces)
     if input.is_at_end() { return :found(found.keys()) }
     if input.eat(`{{`) or input.eat(`}}`) { continue }
@@ -33,6 +37,10 @@ pub fn find(text: Str) -> Reading {
     if not input.eat(`}`) { return :malformed(`a { isn't closed; write {{ for a brace`) }
 
     placeholder = parse(inside) else return :malformed("\{{inside}} should be \{name:type}")
+    if (hidden_in(placeholder.name) else hidden_in(placeholder.type_name)) is some(code) {
+      return :malformed("a placeholder has an invisible character, {code}")
+    }
+
     found.add(placeholder)
   }
 }

@@ -11,5 +11,13 @@ pub fn is_legible(text: Str) -> Bool {
 
 // A name with an invisible character would look the same as one without it.
 pub spec fn hides_nothing(name: Str) -> Bool {
-  every c in name.chars { not is_invisible(c) }
+  every c in name.char_list() { not is_invisible(c) }
+}
+
+// Returns the code of the first invisible character, such as U+200B, for a person to search for.
+pub fn hidden_in(name: Str) -> Text? {
+  claim (result is none) == hides_nothing(name)
+
+  hidden = try name.char_list().first_where(c => is_invisible(c))
+  "U+{Int(hidden).hex(4).upper_ascii()}"
 }
