@@ -21,6 +21,12 @@ test "Portugal has its own rule, and Brazil has the language's" {
   expect for_locale(each("pt-BR", "pt-Latn-BR", "pt-Latn", "pt-BR-x-pt")) == for_locale("fr")
 }
 
+test "Portugal keeps its rule under a POSIX name" {
+  expect for_locale(each("pt_PT.UTF-8", "pt_PT@euro")) == for_locale("es")
+}
+
+expect categories("sr@latin") == "one few other"
+
 test "any other script or region has the language's rule" {
   suffix = each("-Latn", "_US", "-Cyrl-RS", "_arab_419")
   for family in families {
