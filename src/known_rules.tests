@@ -36,6 +36,20 @@ test "any other script or region has the language's rule" {
   }
 }
 
+test "an encoding or a modifier never changes a locale's rule" {
+  suffix = each("@latin", "@euro", ".UTF-8", ".utf8", ".ISO-8859-15@euro")
+  for family in families {
+    for tag in family.languages.words() {
+      name = if tag.has('-') { tag.replace("-", "_") } else { "{tag}_US" }
+      expect for_locale(name + suffix) == family.rule
+      if suffix.starts_with("@") { expect for_locale(tag + suffix) == family.rule }
+    }
+  }
+}
+
+// This could as well be Russian that was translated from English, so it isn't guessed at.
+expect for_locale("en.ru") is none
+
 test "every rule is sound, and no language is listed twice" {
   var seen = Set<Text>()
   for family in families {
