@@ -15,7 +15,7 @@
 
 ## Other rules
 - French, Spanish, Italian, Portuguese and Catalan need `[many]`, which CLDR uses for whole millions. A `@plural` line can drop it.
-- A locale has its language's rule, whatever its case, script or region, except that pt-PT has its own. With no rule at all, the catalog is refused.
+- A locale has its language's rule, whatever its case, script or region, except that pt-PT has its own. POSIX names such as `sr@latin` and `pt_PT.UTF-8` work too. With no rule at all, the catalog is refused.
 - A message is plural if any of its source's lines has a category. The source is checked like any other locale.
 - A message is invalid if a locale lacks it, if only translations have it, or if one of its placeholders is malformed.
 - A type is any word, and isn't interpreted. Names and types are compared exactly, and their order and repeats don't matter. A name has one type in a message.

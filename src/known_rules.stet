@@ -58,15 +58,17 @@ const families: List<Family> = [
   Family { languages: "cy", rule: "zero: n = 0; one: n = 1; two: n = 2; few: n = 3; many: n = 6" },
 ]
 
-// Returns the text of the rule for a locale such as pt-PT or sr_Latn_RS. A region without a rule of
-// its own has its language's.
+// Returns the text of the rule for a locale such as pt-PT, sr_Latn_RS or de_DE.UTF-8@euro. A region
+// without a rule of its own has its language's.
 pub fn for_locale(locale: Str) -> Text? {
-  tag = locale.lower_ascii().replace("_", "-")
+  (name, _modifier) = locale.cut('@')
+  tag = name.lower_ascii().replace("_", "-")
   parts = tag.split('-').list()
   language = parts[0]
 
   // A script has four letters, and comes before the region.
-  region = parts[1..].first_where(part => part.size != 4) else return for_tag(language)
+  place = parts[1..].first_where(part => part.size != 4) else return for_tag(language)
+  (region, _encoding) = place.cut('.')
   for_tag("{language}-{region}") else for_tag(language)
 }
 
