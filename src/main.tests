@@ -191,7 +191,8 @@ test "Tab after a space starts a new word" with scenarios {
   scenarios.run(main, autostart: false, files: [("app/en.messages", "hello = Hi")], () => {
     process = start_command("browse app", has_terminal: true)
     press(process, "", ">")
-    press(process, ":find \t", "> :find hello")
+    gap = each(" ", "\u{3000}")
+    press(process, ":find{gap}\t", "> :find{gap}hello")
     process.type_text("\u{3}\u{4}")
     expect process.wait_for_exit(1s) == 0
   })

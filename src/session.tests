@@ -50,6 +50,15 @@ test "every word narrows a search, even after a key or a number" {
     == "   1  red.b  Bus 1\nType a number to see that message.\n"
 }
 
+test "any kind of space separates the words that are typed" {
+  gap = each("\u{3000}", "\u{a0}", "\u{202f}")
+  var session = session_of("erase = 写真を削除\nopen = Open file")
+  expect session.answer("写真{gap}削除").starts_with("   1  erase  写真を削除\n")
+  expect session.answer("1{gap}") == shown("erase", "写真を削除")
+  expect session.answer(":find{gap}open{gap}file").starts_with("   1  open  Open file\n")
+  expect is_quit(":quit{gap}")
+}
+
 test "a command is completed from its start" {
   expect session_of("a = A").complete(":h") == [":help"]
   expect session_of("a = A").complete(":").size == Command.all.size
