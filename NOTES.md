@@ -25,7 +25,7 @@
 - A key has no spaces, brackets, `=` or invisible characters, and can't start with `#` or `@`. A placeholder with an invisible character in its name or type is malformed. Control characters, direction marks and zero-width joiners all count as invisible.
 - A line that can't be understood, such as one with an unknown category, stops the whole catalog from being checked. All such lines are listed.
 - Hidden files, and those that don't end in `.messages`, are ignored.
-- A search lists the ten best matches. Its words may come in any order, and case only matters if one has a capital.
+- A search lists the ten best matches. Its words may come in any order, with any kind of space between them, and case only matters if one has a capital.
 - A number picks from the last list that had matches, and is searched for if it isn't in that list. `:find` always searches.
 - While a file is broken, the prompt reports that in place of each answer. `browse` still exits with 0, unless the catalog was broken at the start.
 - History lasts for one session. From a pipe, `browse` prints no greeting or prompt.

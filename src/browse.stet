@@ -2,6 +2,7 @@
 import io
 import screen_io
 import terminal
+import unicode
 import extra/prompt
 import extra/term_ui
 import ./catalogs { BadCatalog }
@@ -43,7 +44,7 @@ fn edit_lines(edit current: Session, path: Path) {
 }
 
 fn completions(current: Session, before_cursor: Str) -> term_ui.Completions {
-  word = before_cursor.words().last() else ""
+  word = unicode.words(before_cursor).last() else ""
   partial = if before_cursor.ends_with(word) { word } else { "" }
   term_ui.Completions {
     start: before_cursor.size - partial.size,

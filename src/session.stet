@@ -1,4 +1,5 @@
 // Answers the lines that are typed at the prompt.
+import unicode
 import ./catalogs { Catalog, File, is_read_from }
 import ./check
 import ./report
@@ -59,11 +60,11 @@ pub fn Session.complete(self, word: Str) -> List<Text> {
   Command.all.map(command => ":{command.name}").filter(name => name.starts_with(word))
 }
 
-pub fn is_quit(typed: Str) -> Bool { command_in(typed) == :quit }
-
-fn command_in(typed: Str) -> Command? {
-  Command.from_name(try (try typed.words().first()).strip_prefix(":"))
+pub fn is_quit(typed: Str) -> Bool {
+  unicode.words(typed).first() is some(first) and command_in(first) == :quit
 }
+
+fn command_in(word: Str) -> Command? { Command.from_name(try word.strip_prefix(":")) }
 
 // A number in the list means the key beside it, and any other word means itself.
 spec fn Session.key_meant_by(self, word: Str) -> Text {
@@ -77,17 +78,17 @@ spec fn Session.key_meant_by(self, word: Str) -> Text {
 pub fn Session.answer(edit self, typed: Str) -> Text {
   claim identical(self, Session { ..old self, listed: @listed })
   claim @listed == old @listed or result.starts_with(views.matches(@catalog, @listed))
-  claim if typed.word_list() == [":check"] {
+  claim if unicode.words(typed) == [":check"] {
     result == report.check_results(@catalog, check.findings(@catalog))
   }
 
-  claim if typed.word_list() is [word]
+  claim if unicode.words(typed) is [word]
       and word[0] != ':'
       and @index.keys.has((old self).key_meant_by(word)) {
     result == views.message(@catalog, (old self).key_meant_by(word))
   }
 
-  words = typed.words().list()
+  words = unicode.words(typed)
   [first, ..] = words else return ""
   if not first.starts_with(":") { return @answer_query(words.join(" ")) }
 
