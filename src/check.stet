@@ -127,6 +127,24 @@ spec fn should_make(change: Change, locale: Locale, key: Str, source: [Form]) ->
     and is_needed(change, locale.forms(key), locale.rule)
 }
 
+spec fn blames_text(fault: Fault, form: Form) -> Bool {
+  fault is :malformed(_, line) | :placeholder(_, line) and line == form.line
+}
+
+// Each of the locale's texts has the declared placeholders, or else a problem names its line.
+spec fn has_blamed_texts(
+  found: [Problem],
+  locale: Locale,
+  key: Str,
+  declared: List<Placeholder>?,
+) -> Bool {
+  every form in locale.forms(key) {
+    fits(form, declared) or any problem in found {
+      problem.locale == locale.name and blames_text(problem.fault, form)
+    }
+  }
+}
+
 // Returns what's wrong with one of the catalog's messages, a locale at a time.
 pub fn problems(catalog: Catalog, key: Str) -> List<Problem> {
   require catalog.locales.any(locale => not locale.forms(key).is_empty())
@@ -137,6 +155,11 @@ pub fn problems(catalog: Catalog, key: Str) -> List<Problem> {
     tells(result, name, change) == any locale in catalog.locales {
       locale.name == name and should_make(change, locale, key, catalog.locales[0].forms(key))
     }
+  }
+
+  // One problem is enough to make a message invalid, but every text that needs mending is named.
+  claim catalog.locales[0].forms(key).is_empty() or every locale in catalog.locales {
+    has_blamed_texts(result, locale, key, declared_in(catalog.locales[0].forms(key)))
   }
 
   source = catalog.source().forms(key)
@@ -155,6 +178,8 @@ pub fn problems(catalog: Catalog, key: Str) -> List<Problem> {
         done.name == name and should_make(change, done, key, source)
       }
     }
+
+    invariant every done in catalog.locales[..at] { has_blamed_texts(found, done, key, declared) }
 
     own = faults(locale.forms(key), locale.rule, is_plural, declared)
     found.append(own.map(fault => Problem { locale: locale.name, fault }))
@@ -223,6 +248,10 @@ fn faults(forms: [Form], rule: Rule, is_plural: Bool, declared: List<Placeholder
       == (is_plural and forms.size > 0 and is_needed(change, forms, rule))
   }
 
+  claim every form in forms {
+    fits(form, declared) or any fault in result { blames_text(fault, form) }
+  }
+
   if forms.is_empty() { return [:untranslated] }
 
   form_check.faults(forms, rule, is_plural).map(fault => Fault.form(fault))
@@ -231,7 +260,7 @@ fn faults(forms: [Form], rule: Rule, is_plural: Bool, declared: List<Placeholder
 
 fn text_faults(form: Form, declared: List<Placeholder>?) -> List<Fault> {
   claim result.is_empty() == fits(form, declared)
-  claim every fault in result { fault is not :form(_) }
+  claim every fault in result { blames_text(fault, form) }
 
   match form.placeholders {
     :malformed(reason) => [:malformed(reason, form.line)]
