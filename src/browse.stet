@@ -14,6 +14,7 @@ const prompt_label = "> "
 
 pub fn run(path: Path, source: Str) {
   claim never uses Session.answer except [respond]
+  claim before respond(asked, from, _) { from == path and asked.catalog.locales[0].name == source }
 
   var current = Session(folder.read_files(path), source)
   if not Terminal.is_terminal(:input) { return read_plain_lines(edit current, path, label: "") }

@@ -52,6 +52,10 @@ fn run_check(path: Path, source: Str) -> u8 {
 }
 
 fn run(options: Options) -> u8 {
+  claim before browse.run(path, source) {
+    options.command is :browse(named) and path == named.path() and source == options.source
+  }
+
   match options.command {
     :browse(named) => {
       browse.run(named.path(), options.source)
