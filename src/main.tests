@@ -187,6 +187,20 @@ test "a terminal has completion and history, and Ctrl-C only drops the line" wit
   })
 }
 
+test "a key is taken just as it's typed, at a terminal or from a pipe" with scenarios {
+  files = [("app/en.messages", "café.ok = Lower\nCafé.OK = Upper".bytes)]
+  shown = "Café.OK\n  en  Upper\nValid in every locale.\n"
+  scenarios.run(main, autostart: false, files: files, () => {
+    expect run_command("browse app", input: "Café.OK\n").stdout == shown
+
+    process = start_command("browse app", has_terminal: true)
+    press(process, "", ">")
+    press(process, "Café.OK\r", shown + ">")
+    process.type_text("\u{4}")
+    expect process.wait_for_exit(1s) == 0
+  })
+}
+
 test "Tab after a space starts a new word" with scenarios {
   scenarios.run(main, autostart: false, files: [("app/en.messages", "hello = Hi")], () => {
     process = start_command("browse app", has_terminal: true)

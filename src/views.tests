@@ -28,3 +28,16 @@ expect rules(sample()).lines() == [
   "  ja     other (0)",
   "  pt-BR  one (0), many (1000000), other (2)",
 ]
+
+// The claims stop at the rows, and say nothing of what the table does with them.
+test "every form in every locale is shown whole, however many there are" {
+  text = "word ".repeat(100) + "end"
+  names = ["en"] + List.filled_by(30, n => "en-{n + 10}")
+  file = Category.all.map(category => "a[{category.name}] = {text}").join("\n")
+  rows = names.flat_map(name => {
+    Category.all.map(category => "  {name.pad_end(5)}  [{category.name}] {text}\n")
+  })
+
+  catalog = catalog_of(names.map(name => (name[..], file[..])))
+  expect message(catalog, "a").starts_with("a\n" + rows.join(""))
+}
