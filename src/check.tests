@@ -15,6 +15,15 @@ test "every locale has to have the message" {
     == [problem("ja", :untranslated)]
 }
 
+test "each locale that lacks a message, or leaves it empty, is told so" {
+  expect problems_of([("en", "a = x"), ("de", ""), ("ja", "a ="), ("pl", ""), ("ru", "a =")]) == [
+    problem("de", :untranslated),
+    problem("ja", :form(:blank(1))),
+    problem("pl", :untranslated),
+    problem("ru", :form(:blank(1))),
+  ]
+}
+
 test "a key that the source lacks is reported where it's written" {
   expect problems_of([("en", ""), ("de", "b = x\na = x"), ("ja", "")])
     == [problem("de", :not_in_source(2))]
