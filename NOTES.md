@@ -3,6 +3,10 @@
 ## Open questions
 - **May one plural form leave out a placeholder,** as in "One file" beside "{count:int} files"? For now it may not, in the source or in a translation. Russian uses `one` for 21 too, so a form without its number can show a wrong one.
 - **Does a language need `other` if only fractions use it?** The spec speaks of integers, so for now it doesn't: `other` is an extra form in Russian and Polish, and so is `many` in Czech. A runtime that formats fractions would want them.
+- **Should a misnamed or missing locale fail the check?** For now it doesn't. `de.messages.txt`, `de.Messages` and files in subfolders are ignored, so `check` can exit with 0 without having seen German. Only the summary's list of locales shows it. A list of required locales would catch it.
+- **May a text be only a space,** such as a no-break space that separates thousands? For now it's reported as empty, since it looks just like a translation that was forgotten.
+- **Should `%s` or `{{name}}` be reported?** For now they're plain text, so a translation that drops or renames one is valid.
+- **May a locale's file be a link to somewhere outside the folder?** For now the catalog is refused, since a link in someone else's catalog could point at any file.
 
 ## Rules that must always hold
 1. My language's plural rule gives every count, from 0 up, exactly one category.
@@ -28,5 +32,6 @@
 - A search lists the ten best matches. Its words may come in any order, with any kind of space between them, and case only matters if one has a capital.
 - A number picks from the last list that had matches, and is searched for if it isn't in that list. `:find` always searches.
 - While a file is broken, the prompt reports that in place of each answer. `browse` still exits with 0, unless the catalog was broken at the start.
+- Tab completes the keys that the last answer read, so a new key needs one answer first.
 - History lasts for one session. From a pipe, `browse` prints no greeting or prompt.
-- Control characters in a catalog are shown as U+FFFD.
+- Control characters in a catalog are shown as U+FFFD, and so are direction overrides and isolates. Tables leave out the left-to-right and right-to-left marks.
