@@ -84,6 +84,86 @@ test "messages can't go unchecked because their lines end in CR alone" with scen
   })
 }
 
+fn with_files(files: [(Str, Str)], scene: fn()) {
+  scenarios.run(main, autostart: false, () => {
+    for (name, text) in files { write_file("c/{name}", text) }
+    scene()
+  })
+}
+
+const save = `a = Save {n:int}`
+
+fn misnamed(name: Str, proper: Str) -> Text {
+  "{name}: not checked, as a locale's file must be named {proper}\n"
+}
+
+test "a misnamed locale stops both commands" with scenarios {
+  name = each("de.messages.txt", "de.Messages")
+  with_files([("en.messages", save), (name, "a = Speichern")], () => {
+    expect run_command(each("check c", "browse c"), input: "a\n")
+      == CommandResult { exit_code: 2, stderr: misnamed(name, "de.messages") }
+  })
+}
+
+test "every misnamed file is listed, among the other mistakes" with scenarios {
+  files = [
+    ("en.messages", save),
+    ("fr.Messages", `a = Enregistrer {n:int}`),
+    ("ja.messages", "junk"),
+    ("pt-PT.messages.orig", `a = Guardar {n:int}`),
+    ("pt.messages", `a = Salvar {n:int}`),
+  ]
+  with_files(files, () => {
+    expect run_command("check c") == CommandResult {
+      exit_code: 2,
+      stderr: misnamed("fr.Messages", "fr.messages")
+        + "ja.messages:1: expected KEY = TEXT\n"
+        + misnamed("pt-PT.messages.orig", "pt-PT.messages"),
+    }
+  })
+}
+
+test "backups, hidden files, other names and what's in subfolders are ignored" with scenarios {
+  files = [
+    ("en.messages", save),
+    ("de.messages", "a = Speichern"),
+    ("de.messages.bak", `a = {n:int} speichern`),
+    ("de.messages~", "junk"),
+    ("en.MESSAGES.orig", "junk"),
+    ("#fr.messages#", "junk"),
+    (".fr.messages.swp", "junk"),
+    ("fr.message", "junk"),
+    ("notes.txt", "junk"),
+    ("old/ru.messages", "junk"),
+  ]
+  with_files(files, () => {
+    expect run_command("check c") == CommandResult {
+      exit_code: 1,
+      stdout: "de.messages:1: a: missing placeholder \{n:int}\n"
+        + "Checked 1 message in en, de: 0 valid, 1 with problems.\n",
+    }
+  })
+}
+
+test "browse gives no answer from when a file is misnamed until it's a backup" with scenarios {
+  with_files([("en.messages", "a = Save")], () => {
+    process = start_command("browse c")
+    process.type_text("a\n")
+    first = "a\n  en  Save\nValid in every locale.\n"
+    expect becomes_true(1s, () => process.stdout() == first)
+
+    write_file("c/de.messages.txt", "a = Speichern")
+    process.type_text("a\n")
+    expect becomes_true(1s, () => process.stderr() == misnamed("de.messages.txt", "de.messages"))
+
+    write_file("c/de.messages", "a = Sichern")
+    process.type_text("a\n")
+    process.close_input()
+    expect process.wait_for_exit(1s) == 0
+    expect process.stdout() == first + "a\n  en  Save\n  de  Sichern\nValid in every locale.\n"
+  })
+}
+
 test "browse answers each line of a pipe, until :quit or the end" with scenarios {
   with_catalog(() => {
     expect run_command("browse app", input: each("fls\n1", "fls\r\n1\r\n:quit\r\nhello\r\n"))
