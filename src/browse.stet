@@ -75,6 +75,12 @@ fn respond(edit current: Session, path: Path, typed: Str) {
       and asked.files == files
   }
 
+  claim before Session.answer(_, _) {
+    last io.list_names(listed) returned names
+      and listed == path
+      and every name in names { not catalogs.is_misnamed(name, names) }
+  }
+
   claim before io.write_stdout(text) {
     last Session.answer returned answer and text == answer.bytes
   }

@@ -19,6 +19,18 @@ pub fn is_locale_file(name: Str) -> Bool {
   name.ends_with(extension) and not name.starts_with(".")
 }
 
+// The name looks meant for a locale, and that locale's own file isn't among the folder's names.
+pub spec fn is_misnamed(name: Str, names: [Text]) -> Bool {
+  lower = name.bytes.lower_ascii()
+  name.bytes.first() is some('a'..='z' | 'A'..='Z')
+    and not name.ends_with(".messages")
+    and any at in 0..name.size {
+      appears_at(lower, ".messages", at)
+        and (every earlier in 0..at { not appears_at(lower, ".messages", earlier) })
+        and every other in names { other.bytes != name.bytes[..at] + ".messages".bytes }
+    }
+}
+
 // Names a locale's file, or a line of it, in the way that editors understand.
 pub fn place(locale: Str, line: Int?) -> Text {
   if line is some(number) { "{locale}{extension}:{number}" } else { "{locale}{extension}" }

@@ -44,6 +44,11 @@ spec fn has_checked(code: u8, path: Path, source: Str) -> Bool {
 
 fn run_check(path: Path, source: Str) -> u8 {
   claim if succeeds { has_checked(result, path, source) }
+  claim before io.write_stdout(_) {
+    last io.list_names(listed) returned names
+      and listed == path
+      and every name in names { not catalogs.is_misnamed(name, names) }
+  }
 
   catalog = catalogs.parse(folder.read_files(path), source)
   findings = check.findings(catalog)
