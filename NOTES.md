@@ -3,7 +3,7 @@
 ## Open questions
 - **May one plural form leave out a placeholder,** as in "One file" beside "{count:int} files"? For now it may not, in the source or in a translation. Russian uses `one` for 21 too, so a form without its number can show a wrong one.
 - **Does a language need `other` if only fractions use it?** The spec speaks of integers, so for now it doesn't: `other` is an extra form in Russian and Polish, and so is `many` in Czech. A runtime that formats fractions would want them.
-- **Should a misnamed or missing locale fail the check?** For now it doesn't. `de.messages.txt`, `de.Messages` and files in subfolders are ignored, so `check` can exit with 0 without having seen German. Only the summary's list of locales shows it. A list of required locales would catch it.
+- **Should a missing locale fail the check?** For now it doesn't. Only the summary's list of locales shows it. A list of required locales would catch it.
 - **May a text be only a space,** such as a no-break space that separates thousands? For now it's reported as empty, since it looks just like a translation that was forgotten.
 - **Should `%s` or `{{name}}` be reported?** For now they're plain text, so a translation that drops or renames one is valid.
 - **May a locale's file be a link to somewhere outside the folder?** For now the catalog is refused, since a link in someone else's catalog could point at any file.
@@ -16,6 +16,7 @@
 5. If a file can't be read or understood, I'm told where, and nothing is called valid.
 6. The message that I pick is the one that I see, in every locale, as the files are now.
 7. My catalogs are never changed.
+8. Nothing is called valid while a file in the folder is misnamed, and a backup beside its locale's file changes no answer.
 
 ## Other rules
 - French, Spanish, Italian, Portuguese and Catalan need `[many]`, which CLDR uses for whole millions. A `@plural` line can drop it.
@@ -28,7 +29,7 @@
 - A text is empty if it has only spaces, of any width, and invisible characters.
 - A key has no spaces, brackets, `=` or invisible characters, and can't start with `#` or `@`. A placeholder with an invisible character in its name or type is malformed. Control characters, direction marks and zero-width joiners all count as invisible.
 - A line that can't be understood, such as one with an unknown category, stops the whole catalog from being checked. All such lines are listed.
-- Hidden files, and those that don't end in `.messages`, are ignored.
+- A misnamed file's locale is the part before the first `.messages`, and its case counts: `DE.Messages` is no backup of `de.messages`. A subfolder's or a link's own name can be misnamed too. Neither a misnamed file nor a backup is opened.
 - A search lists the ten best matches. Its words may come in any order, with any kind of space between them, and case only matters if one has a capital.
 - A number picks from the last list that had matches, and is searched for if it isn't in that list. `:find` always searches.
 - While a file is broken, the prompt reports that in place of each answer. `browse` still exits with 0, unless the catalog was broken at the start.

@@ -3,7 +3,10 @@ import ./locales { Locale }
 
 const extension = ".messages"
 
-pub data File { name: Text, contents: List<u8> }
+pub data File { name: Text, contents: Contents }
+
+// A file that wasn't read says why, so that it's listed with the catalog's other mistakes.
+pub type Contents = bytes(List<u8>) | misnamed(proper_name: Text)
 
 // The source comes first.
 pub data Catalog { locales: List<Locale> } where locales.size > 0
@@ -31,6 +34,18 @@ pub spec fn is_misnamed(name: Str, names: [Text]) -> Bool {
     }
 }
 
+// Returns the name that a misnamed file should have. One that's beside its locale's own file is a
+// backup, and isn't misnamed.
+pub fn proper_name(name: Str, names: [Text]) -> Text? {
+  claim (result is not none) == is_misnamed(name, names)
+
+  if is_locale_file(name) or not (try name.bytes.first()).is_letter() { return none }
+
+  end = try name.bytes.lower_ascii().find_bytes(extension)
+  proper = place(name[..end], none)
+  if names.has(proper) { none } else { proper }
+}
+
 // Names a locale's file, or a line of it, in the way that editors understand.
 pub fn place(locale: Str, line: Int?) -> Text {
   if line is some(number) { "{locale}{extension}:{number}" } else { "{locale}{extension}" }
@@ -38,7 +53,8 @@ pub fn place(locale: Str, line: Int?) -> Text {
 
 // For claims: the locale that a file holds, or none if it isn't understood.
 fn locale_in(file: File) -> Locale? {
-  locales.parse(file.name.trim_suffix(extension), file.contents) catch _ { none }
+  :bytes(contents) = file.contents else return none
+  locales.parse(file.name.trim_suffix(extension), contents) catch _ { none }
 }
 
 // The catalog has a locale for each file and no other, and the one that was named is the source.
@@ -79,8 +95,16 @@ pub fn parse(files: [File], source: Str) -> Catalog fails BadCatalog {
       parsed.size > 0 and parsed[0].name == source
     }
 
+    contents = match file.contents {
+      :bytes(bytes) => bytes
+      :misnamed(proper) => {
+        mistakes.push("{file.name}: not checked, as a locale's file must be named {proper}")
+        continue
+      }
+    }
+
     name = file.name.trim_suffix(extension)
-    locale = locales.parse(name, file.contents) catch e {
+    locale = locales.parse(name, contents) catch e {
       for mistake in e.mistakes {
         mistakes.push("{place(name, mistake.line)}: {mistake.reason}")
       }

@@ -1,26 +1,46 @@
 // Reads a catalog's folder.
 import io
-import ./catalogs { File }
+import ./catalogs { File, is_locale_file, is_misnamed }
 
-// Returns the locales' files in the order of their names.
+// Returns the locales' files and the misnamed ones, in the order of their names.
 pub fn read_files(folder: Path) -> List<File> {
   claim if succeeds {
-    any io.list_names(listed) returned names {
-      listed == folder
-        and result.map(file => file.name) == names.filter(name => catalogs.is_locale_file(name))
-    }
+    last io.list_names(listed) returned names
+      and listed == folder
+      and result.map(file => file.name)
+        == names.filter(name => is_locale_file(name) or is_misnamed(name, names))
+      and every file in result {
+        (file.contents is :misnamed(_)) == is_misnamed(file.name, names)
+      }
   }
 
   claim if succeeds {
     every file in result {
-      any io.read(path, _) returned contents {
-        path == path_in(folder, file.name) and contents == file.contents
+      if file.contents is :bytes(bytes) {
+        any io.read(path, _) returned contents {
+          path == path_in(folder, file.name) and contents == bytes
+        }
       }
     }
   }
 
-  names = io.list_names(folder).filter(name => catalogs.is_locale_file(name))
-  names.map(name => File { name, contents: io.read(path_in(folder, name)) })
+  names = io.list_names(folder)
+  var files = List<File>()
+  for at, name in names {
+    invariant files.map(file => file.name)
+      == names[..at].filter(done => is_locale_file(done) or is_misnamed(done, names))
+    invariant every file in files {
+      (file.contents is :misnamed(_)) == is_misnamed(file.name, names)
+    }
+
+    if is_locale_file(name) {
+      files.push(File { name, contents: :bytes(io.read(path_in(folder, name))) })
+    } else if catalogs.proper_name(name, names) is some(proper) {
+      files.push(File { name, contents: :misnamed(proper) })
+    }
+  }
+
+  files
 }
 
 fn path_in(folder: Path, name: Str) -> Path { "{folder}/{name}" }

@@ -302,3 +302,20 @@ test "a terminal that's too simple for the editor still has a prompt" with scena
     expect process.wait_for_exit(1s) == 0
   })
 }
+
+test "a misnamed source is both missing and misnamed" with scenarios {
+  with_files([("en.messages.txt", save)], () => {
+    expect run_command("check c") == CommandResult {
+      exit_code: 2,
+      stderr: "en.messages: the source's file is missing; --source names another\n"
+        + misnamed("en.messages.txt", "en.messages"),
+    }
+  })
+}
+
+test "a misnamed file's name can't act on the terminal, or add a line" with scenarios {
+  with_files([("en.messages", save), ("de\u{1b}[31m.messages\n\u{202e}", "")], () => {
+    expect run_command("check c").stderr
+      == misnamed("de\u{fffd}[31m.messages\u{fffd}\u{fffd}", "de\u{fffd}[31m.messages")
+  })
+}

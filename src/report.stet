@@ -34,7 +34,7 @@ pub fn check_results(catalog: Catalog, findings: [Finding]) -> Text {
   output + "Checked {safe(contents(catalog))}: {valid} valid, {invalid} with problems.\n"
 }
 
-// Names the locales, so that a file that was misnamed is noticed.
+// Names the locales, so that one whose file wasn't found is noticed.
 pub fn contents(catalog: Catalog) -> Text {
   names = catalog.locales.map(locale => locale.name).join(", ")
   "{catalog.keys().size.with_noun("message", "messages")} in {names}"
