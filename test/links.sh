@@ -1,0 +1,41 @@
+#!/bin/sh
+# Tries links on a real disk, where the runtime adds its own advice if one is followed too far.
+set -eu
+
+mkdir app app/sub shared
+for file in app/en.messages app/sub/de.txt shared/de.messages; do echo 'a = Save' > $file; done
+ln -s app via
+ln -s ../shared app/out
+ln -s ../shared/de.messages app/hop
+
+# Links de.messages to $1, and runs `$2 $3`. It has to exit with $4, and print just $5 and $6.
+try_link() {
+  ln -sfn "$1" app/de.messages
+  code=0
+  echo :check | "$PROGRAM" "$2" "$3" > out 2> err || code=$?
+  if [ "$code" != "$4" ] || [ "$(cat out)" != "$5" ] || [ "$(cat err)" != "$6" ]; then
+    echo "$2 $3, with a link to $1, exited with $code: $(cat out err)"
+    exit 1
+  fi
+}
+
+here=$(pwd -P)
+valid='Checked 1 message in en, de: 1 valid, 0 with problems.'
+refusal='de.messages: this is a link to somewhere outside the folder; put the file itself here'
+
+for folder in app via "$here/via/"; do
+  for command in check browse; do
+    for target in en.messages ./sub/de.txt sub/../en.messages "$here/app/sub/../en.messages"; do
+      try_link "$target" $command "$folder" 0 "$valid" ''
+    done
+
+    for target in ../shared/de.messages "$here/shared/de.messages" ../gone .. /dev/zero hop \
+        out/de.messages "$here/app/hop" "$here/app/../shared/de.messages" ../app/en.messages; do
+      try_link "$target" $command "$folder" 2 '' "$refusal"
+    done
+  done
+done
+
+try_link "$here/via/en.messages" check via 0 "$valid" ''
+try_link gone check app 2 '' 'msgcheck: "app/de.messages": no such file or folder'
+try_link de.messages check app 2 '' 'msgcheck: "app/de.messages": the path or the operation is invalid'
