@@ -24,6 +24,12 @@ pub fn read_files(folder: Path) -> List<File> {
     }
   }
 
+  // Contents are only read by a path that the runtime keeps inside the folder.
+  claim never uses files except [io.list_names, io.read]
+  claim before io.read(path, _) {
+    last io.list_names(_) returned names and any name in names { path == path_in(folder, name) }
+  }
+
   names = io.list_names(folder)
   var files = List<File>()
   for at, name in names {

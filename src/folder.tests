@@ -1,3 +1,4 @@
+import file_details
 import system { FakeDisk }
 import ./report
 
@@ -54,4 +55,58 @@ test "a name that looks meant for a locale is listed, unless that locale has its
   }
 
   expect verdict("c") == if lines.is_empty() { without_strays } else { lines.join("") }
+}
+
+// The parts of a link's target. The fake disk's working folder is /here.
+table Start | text: Str {
+  relative  | ""
+  in_folder | "/here/c/"
+  elsewhere | "/here/"
+}
+
+table Step | text: Str {
+  up       | ".."
+  same     | "."
+  nothing  | ""
+  folder   | "c"
+  sub      | "sub"
+  file     | "de.txt"
+  hop      | "hop"
+  itself   | "de.messages"
+  gone     | "gone"
+}
+
+data Target { start: Start, steps: List<Step> } where 1 <= steps.size <= 4
+
+fn Target.link(self, at: Path) {
+  text = @start.text + @steps.map(step => step.text).join("/")
+  file_details.make_symlink(system.any_path(if text.is_empty() { "." } else { text }), at)
+}
+
+const link_refusal =
+  "de.messages: this is a link to somewhere outside the folder; put the file itself here\n"
+
+// The runtime is the judge, since it denies a read by a name from data that leaves its folder.
+test "a link is refused in plain words just when it leaves the folder, and else works as it is" (
+  first: Target,
+  hop: Target,
+  inner_hop: Target,
+) {
+  for file in ["c/en.messages", "c/de.txt", "c/sub/de.txt", "de.txt", "sub/de.txt"] {
+    Fs.files[file] = copy "a = A".bytes
+  }
+
+  first.link("c/de.messages")
+  hop.link("c/hop")
+  inner_hop.link("c/sub/hop")
+
+  name: Text = "de.messages"
+  expected = {
+    _ = io.read("c/{name}")
+    "1 message in en, de"
+  } catch e {
+    if e.reason is :denied { link_refusal } else { "{e}" }
+  }
+
+  expect (verdict("c") catch e { "{e}" }) == expected
 }
