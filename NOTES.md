@@ -6,7 +6,8 @@
 - **Should a missing locale fail the check?** For now it doesn't. Only the summary's list of locales shows it. A list of required locales would catch it.
 - **May a text be only a space,** such as a no-break space that separates thousands? For now it's reported as empty, since it looks just like a translation that was forgotten.
 - **Should `%s` or `{{name}}` be reported?** For now they're plain text, so a translation that drops or renames one is valid.
-- **May a locale's file be a link to somewhere outside the folder?** For now the catalog is refused, since a link in someone else's catalog could point at any file.
+- **Should a link that leaves the folder and comes back work,** such as `c/de.messages` to `../c/en.messages`? For now it's refused as a link to the outside, since the runtime won't follow it.
+- **May the program look up its working folder?** For now it may not, since package.stet could only allow that along with reading all that's in it. It matters if the folder is named by a relative path through a link, say `via`, and a locale is an absolute link with `/via/` in it. If that leads to another `via`, and to a name that this folder has too, the runtime's advice for programmers comes before the refusal. If it leads to this folder but to no file, it's called a link to the outside.
 
 ## Rules that must always hold
 1. My language's plural rule gives every count, from 0 up, exactly one category.
@@ -17,6 +18,7 @@
 6. The message that I pick is the one that I see, in every locale, as the files are now.
 7. My catalogs are never changed.
 8. Nothing is called valid while a file in the folder is misnamed, and a backup beside its locale's file changes no answer.
+9. No locale's file makes the program read outside the folder.
 
 ## Other rules
 - French, Spanish, Italian, Portuguese and Catalan need `[many]`, which CLDR uses for whole millions. A `@plural` line can drop it.
@@ -30,6 +32,7 @@
 - A key has no spaces, brackets, `=` or invisible characters, and can't start with `#` or `@`. A placeholder with an invisible character in its name or type is malformed. Control characters, direction marks and zero-width joiners all count as invisible.
 - A line that can't be understood, such as one with an unknown category, stops the whole catalog from being checked. All such lines are listed.
 - A misnamed file's locale is the part before the first `.messages`, and its case counts: `DE.Messages` is no backup of `de.messages`. A subfolder's or a link's own name can be misnamed too. Neither a misnamed file nor a backup is opened.
+- A link out of the folder is listed among the catalog's other mistakes, whether or not its target exists, and however many links are on the way.
 - A search lists the ten best matches. Its words may come in any order, with any kind of space between them, and case only matters if one has a capital.
 - A number picks from the last list that had matches, and is searched for if it isn't in that list. `:find` always searches.
 - While a file is broken, the prompt reports that in place of each answer. `browse` still exits with 0, unless the catalog was broken at the start.

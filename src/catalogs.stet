@@ -6,7 +6,7 @@ const extension = ".messages"
 pub data File { name: Text, contents: Contents }
 
 // A file that wasn't read says why, so that it's listed with the catalog's other mistakes.
-pub type Contents = bytes(List<u8>) | misnamed(proper_name: Text)
+pub type Contents = bytes(List<u8>) | misnamed(proper_name: Text) | outside_link
 
 // The source comes first.
 pub data Catalog { locales: List<Locale> } where locales.size > 0
@@ -99,6 +99,12 @@ pub fn parse(files: [File], source: Str) -> Catalog fails BadCatalog {
       :bytes(bytes) => bytes
       :misnamed(proper) => {
         mistakes.push("{file.name}: not checked, as a locale's file must be named {proper}")
+        continue
+      }
+      :outside_link => {
+        mistakes.push(
+          "{file.name}: this is a link to somewhere outside the folder; put the file itself here"
+        )
         continue
       }
     }

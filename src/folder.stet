@@ -1,6 +1,7 @@
 // Reads a catalog's folder.
 import io
-import ./catalogs { File, is_locale_file, is_misnamed }
+import ./catalogs { Contents, File, is_locale_file, is_misnamed }
+import ./links
 
 // Returns the locales' files and the misnamed ones, in the order of their names.
 pub fn read_files(folder: Path) -> List<File> {
@@ -25,7 +26,7 @@ pub fn read_files(folder: Path) -> List<File> {
   }
 
   // Contents are only read by a path that the runtime keeps inside the folder.
-  claim never uses files except [io.list_names, io.read]
+  claim never uses files except [io.list_names, io.read, links.leads_outside]
   claim before io.read(path, _) {
     last io.list_names(_) returned names and any name in names { path == path_in(folder, name) }
   }
@@ -40,13 +41,18 @@ pub fn read_files(folder: Path) -> List<File> {
     }
 
     if is_locale_file(name) {
-      files.push(File { name, contents: :bytes(io.read(path_in(folder, name))) })
+      files.push(File { name, contents: read_locale(folder, name) })
     } else if catalogs.proper_name(name, names) is some(proper) {
       files.push(File { name, contents: :misnamed(proper) })
     }
   }
 
   files
+}
+
+fn read_locale(folder: Path, name: Str) -> Contents {
+  if links.leads_outside(folder, name) { return :outside_link }
+  :bytes(io.read(path_in(folder, name)))
 }
 
 fn path_in(folder: Path, name: Str) -> Path { "{folder}/{name}" }

@@ -1,4 +1,5 @@
 // These tests run the real main on a simulated machine.
+import file_details
 import extra/tui
 import server/scenarios {
   HostProcess, CommandResult, becomes_true, remove_file, run_command, start_command, write_file,
@@ -317,5 +318,51 @@ test "a misnamed file's name can't act on the terminal, or add a line" with scen
   with_files([("en.messages", save), ("de\u{1b}[31m.messages\n\u{202e}", "")], () => {
     expect run_command("check c").stderr
       == misnamed("de\u{fffd}[31m.messages\u{fffd}\u{fffd}", "de\u{fffd}[31m.messages")
+  })
+}
+
+fn link(target: Path, at: Path) {
+  scenarios.main_host().run_function(() => file_details.make_symlink(target, at))
+}
+
+fn linked_out(name: Str) -> Text {
+  "{name}: this is a link to somewhere outside the folder; put the file itself here\n"
+}
+
+test "a link out of the folder is one mistake among the others, even if it's the source"
+    with scenarios {
+  with_files([("de.messages.bak", save), ("ja.messages", "junk")], () => {
+    write_file("shared/any.messages", "secret")
+    link("../shared/any.messages", "c/de.messages")
+    link("../shared/any.messages", "c/en.messages")
+    link("../shared/any.messages", "c/fr.messages.txt")
+    expect run_command(each("check c", "browse c")) == CommandResult {
+      exit_code: 2,
+      stderr: linked_out("de.messages")
+        + linked_out("en.messages")
+        + misnamed("fr.messages.txt", "fr.messages")
+        + "ja.messages:1: expected KEY = TEXT\n",
+    }
+  })
+}
+
+test "browse gives no answer while a locale is a link out of the folder" with scenarios {
+  with_files([("en.messages", "a = Save")], () => {
+    process = start_command("browse c")
+    process.type_text("a\n")
+    shown = "a\n  en  Save\nValid in every locale.\n"
+    expect becomes_true(1s, () => process.stdout() == shown)
+
+    link("../shared/de.messages", "c/de.messages")
+    process.type_text("a\n")
+    expect becomes_true(1s, () => process.stderr() == linked_out("de.messages"))
+
+    // A backup isn't opened, so it may lead anywhere.
+    scenarios.main_host().run_function(() => io.remove("c/de.messages"))
+    link("../shared/en.messages", "c/en.messages.bak")
+    process.type_text("a\n")
+    process.close_input()
+    expect process.wait_for_exit(1s) == 0
+    expect process.stdout() == shown + shown
   })
 }

@@ -36,6 +36,24 @@ for folder in app via "$here/via/"; do
   done
 done
 
+# An absolute target may go through the link that names the folder, but not through a namesake.
+mkdir other other/app other/via
+cp app/en.messages other/app
+ln -s ../app shared/app
 try_link "$here/via/en.messages" check via 0 "$valid" ''
+try_link "$here/via/en.messages" check "$here/via" 0 "$valid" ''
+try_link "$here/shared/app/en.messages" check shared/app 0 "$valid" ''
+try_link "$here/other/app/en.messages" check app 2 '' "$refusal"
+try_link "$here/other/via/de.messages" check via 2 '' "$refusal"
+
+# Only the runtime can tell this namesake from the folder, so its advice comes first.
+cp app/en.messages other/via
+ln -sfn "$here/other/via/en.messages" app/de.messages
+code=0
+"$PROGRAM" check via > out 2> err || code=$?
+[ "$code" = 2 ]
+[ ! -s out ]
+[ "$(tail -n 1 err)" = "$refusal" ]
+
 try_link gone check app 2 '' 'msgcheck: "app/de.messages": no such file or folder'
 try_link de.messages check app 2 '' 'msgcheck: "app/de.messages": the path or the operation is invalid'
