@@ -366,3 +366,41 @@ test "browse gives no answer while a locale is a link out of the folder" with sc
     expect process.stdout() == shown + shown
   })
 }
+
+test "direction controls around a placeholder don't look like damage" with scenarios {
+  with_files([("en.messages", save), ("he.messages", "a = שמור \u{2068}\{n:int}\u{2069}")], () => {
+    expect run_command("browse c", input: "a\n") == CommandResult {
+      stdout: "a\n  en  Save \{n:int}\n  he  שמור \{n:int}\nValid in every locale.\n",
+    }
+  })
+}
+
+test "embeddings are left out of a list and a message, but an override shows" with scenarios {
+  files = [
+    ("en.messages", "photo.delete = \u{202a}Delete\u{202c} this photo?"),
+    ("ar.messages", "photo.delete = \u{202b}حذف\u{202c} \u{202e}abc\u{202c}"),
+  ]
+  with_files(files, () => {
+    expect run_command("browse c", input: "photo\n1\n") == CommandResult {
+      stdout: """
+           1  photo.delete  Delete this photo?
+        Type a number to see that message.
+        photo.delete
+          en  Delete this photo?
+          ar  حذف \u{fffd}abc
+        Valid in every locale.
+
+        """,
+    }
+  })
+}
+
+test "a text of only isolates is empty" with scenarios {
+  with_files([("en.messages", "a = Save"), ("he.messages", "a = \u{2067}\u{2069}")], () => {
+    expect run_command("check c") == CommandResult {
+      exit_code: 1,
+      stdout: "he.messages:1: a: the text is empty\n"
+        + "Checked 1 message in en, he: 0 valid, 1 with problems.\n",
+    }
+  })
+}
