@@ -19,6 +19,7 @@
 7. My catalogs are never changed.
 8. Nothing is called valid while a file in the folder is misnamed, and a backup beside its locale's file changes no answer.
 9. No locale's file makes the program read outside the folder.
+10. Nothing in a catalog can act on my terminal.
 
 ## Other rules
 - French, Spanish, Italian, Portuguese and Catalan need `[many]`, which CLDR uses for whole millions. A `@plural` line can drop it.
@@ -38,4 +39,4 @@
 - While a file is broken, the prompt reports that in place of each answer. `browse` still exits with 0, unless the catalog was broken at the start.
 - Tab completes the keys that the last answer read, so a new key needs one answer first.
 - History lasts for one session. From a pipe, `browse` prints no greeting or prompt.
-- Control characters in a catalog are shown as U+FFFD, and so are direction overrides and isolates. Tables leave out the left-to-right and right-to-left marks.
+- Where `browse` shows a text, it leaves out direction marks, embeddings and isolates, and shows control characters and direction overrides as U+FFFD. In the line for a problem or a mistake, all of those are U+FFFD.

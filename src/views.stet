@@ -27,7 +27,7 @@ fn form_rows(catalog: Catalog, key: Str) -> List<List<Text>> {
   claim every locale in catalog.locales {
     every form in locale.forms(key) {
       any row in result {
-        row is [name, text] and name == locale.name and text.ends_with(form.text)
+        row is [name, text] and name == locale.name and text.ends_with(readable(form.text))
       }
     }
   }
@@ -38,7 +38,7 @@ fn form_rows(catalog: Catalog, key: Str) -> List<List<Text>> {
     if forms.is_empty() { rows.push([locale.name, "(missing)"]) }
     for form in forms {
       label = if form.category is some(category) { "[{category.name}] " } else { "" }
-      rows.push([locale.name, label + form.text])
+      rows.push([locale.name, label + readable(form.text)])
     }
   }
 
@@ -59,7 +59,7 @@ pub fn matches(catalog: Catalog, keys: [Text]) -> Text {
   var rows = List<List<Text>>()
   for at, key in keys {
     preview = catalog.source().forms(key).last()?.text else "(not in the source)"
-    rows.push(["{at + 1}".pad_start(2), key, preview])
+    rows.push(["{at + 1}".pad_start(2), key, readable(preview)])
   }
 
   indented(rows)
@@ -74,6 +74,15 @@ pub fn rules(catalog: Catalog) -> Text {
 
     [locale.name, needed.join(", ")]
   }))
+}
+
+// Translators put these around a placeholder on purpose, and the table would mark them as damage.
+fn is_embedding_or_isolate(c: Char) -> Bool {
+  c is '\u{202a}'..='\u{202c}' | '\u{2066}'..='\u{2069}'
+}
+
+fn readable(text: Str) -> Text {
+  Text.from_chars(text.char_list().filter(c => not is_embedding_or_isolate(c)))
 }
 
 // The table replaces control characters, as `report.line` does.
