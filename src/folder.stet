@@ -25,6 +25,14 @@ pub fn read_files(folder: Path) -> List<File> {
     }
   }
 
+  claim if succeeds {
+    every file in result {
+      if file.contents is :outside_link {
+        any links.leads_outside(from, name) returned true { from == folder and name == file.name }
+      }
+    }
+  }
+
   // Contents are only read by a path that the runtime keeps inside the folder.
   claim never uses files except [io.list_names, io.read, links.leads_outside]
   claim before io.read(path, _) {
