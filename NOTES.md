@@ -1,11 +1,6 @@
 # Notes
 
 ## Open questions
-- **May one plural form leave out a placeholder,** as in "One file" beside "{count:int} files"? For now it may not, in the source or in a translation. Russian uses `one` for 21 too, so a form without its number can show a wrong one.
-- **Does a language need `other` if only fractions use it?** The spec speaks of integers, so for now it doesn't: `other` is an extra form in Russian and Polish, and so is `many` in Czech. A runtime that formats fractions would want them.
-- **Should a missing locale fail the check?** For now it doesn't. Only the summary's list of locales shows it. A list of required locales would catch it.
-- **May a text be only a space,** such as a no-break space that separates thousands? For now it's reported as empty, since it looks just like a translation that was forgotten.
-- **Should `%s` or `{{name}}` be reported?** For now they're plain text, so a translation that drops or renames one is valid.
 - **Should a link that leaves the folder and comes back work,** such as `c/de.messages` to `../c/en.messages`? For now it's refused as a link to the outside, since the runtime won't follow it.
 - **May the program look up its working folder?** For now it may not, since package.stet could only allow that along with reading all that's in it. It matters if the folder is named by a relative path through a link, say `via`, and a locale is an absolute link with `/via/` in it. If that leads to another `via`, and to a name that this folder has too, the runtime's advice for programmers comes before the refusal. If it leads to this folder but to no file, it's called a link to the outside.
 
@@ -23,13 +18,17 @@
 
 ## Other rules
 - French, Spanish, Italian, Portuguese and Catalan need `[many]`, which CLDR uses for whole millions. A `@plural` line can drop it.
+- A form that only fractions use is extra, such as `other` in Russian and Polish, or `many` in Czech.
+- A plural form may not leave out a placeholder, as in "One file" beside "{count:int} files", in the source or in a translation.
 - A locale has its language's rule, whatever its case, script or region, except that pt-PT has its own. POSIX names such as `sr@latin` and `pt_PT.UTF-8` work too. With no rule at all, the catalog is refused.
 - A message is plural if any of its source's lines has a category. The source is checked like any other locale.
 - A message is invalid if a locale lacks it, if only translations have it, or if one of its placeholders is malformed.
+- There's no list of required locales. One with no file at all isn't in the catalog.
+- `%s` and `{{name}}` are plain text, and aren't checked.
 - A type is any word, and isn't interpreted. Names and types are compared exactly, and their order and repeats don't matter. A name has one type in a message.
 - A line ends with LF or CR LF. One with a CR inside it can't be understood, since some programs would start a new line there.
 - A text is one line, without the spaces around it. A backslash, `#` or `=` in it is an ordinary character.
-- A text is empty if it has only spaces, of any width, and invisible characters.
+- A text is empty if it has only spaces, of any width, and invisible characters. That goes for a single space too, such as one that separates thousands.
 - A key has no spaces, brackets, `=` or invisible characters, and can't start with `#` or `@`. A placeholder with an invisible character in its name or type is malformed. Control characters, direction marks and zero-width joiners all count as invisible.
 - A line that can't be understood, such as one with an unknown category, stops the whole catalog from being checked. All such lines are listed.
 - A misnamed file's locale is the part before the first `.messages`, and its case counts: `DE.Messages` is no backup of `de.messages`. A subfolder's or a link's own name can be misnamed too. Neither a misnamed file nor a backup is opened.
