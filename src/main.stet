@@ -25,6 +25,9 @@ Options is cli.Cli { source as "--source LOCALE", command as "COMMAND" }
 claim never uses files except [files.read]
 claim never uses programs
 
+// Apart from what's typed, every read goes through the function that keeps it inside the folder.
+claim never uses files except [folder.read_files, io.stdin, io.Reader.read_line]
+
 // What `check` owes the translator, once it has read this catalog.
 spec fn is_truthful(code: u8, printed: [u8]?, catalog: Catalog) -> Bool {
   is_all_valid = every key in catalog.keys() { check.is_valid(catalog, key) }
