@@ -1,8 +1,7 @@
 # Notes
 
 ## Open questions
-- **Should a link that leaves the folder and comes back work,** such as `c/de.messages` to `../c/en.messages`? For now it's refused as a link to the outside, since the runtime won't follow it.
-- **May the program look up its working folder?** For now it may not, since package.stet could only allow that along with reading all that's in it. It matters if the folder is named by a relative path through a link, say `via`, and a locale is an absolute link with `/via/` in it. If that leads to another `via`, and to a name that this folder has too, the runtime's advice for programmers comes before the refusal. If it leads to this folder but to no file, it's called a link to the outside.
+- **Should `merge` fail on a file that can't be written, even when it takes nothing?** For now it doesn't, since it only finds that out by writing. A link is refused either way.
 
 ## Rules that must always hold
 1. My language's plural rule gives every count, from 0 up, exactly one category.
@@ -11,10 +10,12 @@
 4. A message that's called valid has passed both checks in every locale, and the check lists every other message.
 5. If a file can't be read or understood, I'm told where, and nothing is called valid.
 6. The message that I pick is the one that I see, in every locale, as the files are now.
-7. My catalogs are never changed.
+7. Only `merge` changes a catalog, and only that locale's file.
 8. Nothing is called valid while a file in the folder is misnamed, and a backup beside its locale's file changes no answer.
 9. No locale's file makes the program read outside the folder.
-10. Nothing in a catalog can act on my terminal.
+10. Nothing in a catalog or a worksheet can act on my terminal.
+11. A worksheet asks for exactly what my locale needs. Filled in correctly it's all taken, and unfilled it changes nothing.
+12. `merge` writes only messages that pass both checks, and never alters a done one. Even if it's interrupted, the file is wholly old or wholly new.
 
 ## Other rules
 - French, Spanish, Italian, Portuguese and Catalan need `[many]`, which CLDR uses for whole millions. A `@plural` line can drop it.
@@ -32,10 +33,20 @@
 - A key has no spaces, brackets, `=` or invisible characters, and can't start with `#` or `@`. A placeholder with an invisible character in its name or type is malformed. Control characters, direction marks and zero-width joiners all count as invisible.
 - A line that can't be understood, such as one with an unknown category, stops the whole catalog from being checked. All such lines are listed.
 - A misnamed file's locale is the part before the first `.messages`, and its case counts: `DE.Messages` is no backup of `de.messages`. A subfolder's or a link's own name can be misnamed too. Neither a misnamed file nor a backup is opened.
-- A link out of the folder is listed among the catalog's other mistakes, whether or not its target exists, and however many links are on the way.
+- A link out of the folder is listed among the catalog's other mistakes, whether or not its target exists, and however many links are on the way. So is one that leaves the folder and comes back, such as `c/de.messages` to `../c/en.messages`.
+- The program doesn't look up its working folder. That shows if the folder is named by a relative path through a link, say `via`, and a locale is an absolute link with `/via/` in it. If that leads to another `via`, and to a name that this folder has too, the runtime's advice for programmers comes before the refusal. If it leads to this folder but to no file, it's called a link to the outside.
 - A search lists the ten best matches. Its words may come in any order, with any kind of space between them, and case only matters if one has a capital.
 - A number picks from the last list that had matches, and is searched for if it isn't in that list. `:find` always searches.
 - While a file is broken, the prompt reports that in place of each answer. `browse` still exits with 0, unless the catalog was broken at the start.
 - Tab completes the keys that the last answer read, so a new key needs one answer first.
 - History lasts for one session. From a pipe, `browse` prints no greeting or prompt.
 - Where `browse` shows a text, it leaves out direction marks, embeddings and isolates, and shows control characters and direction overrides as U+FFFD. In the line for a problem or a mistake, all of those are U+FFFD.
+- For one locale, a source message is *waiting* if `check` lists a problem for it in the source. Otherwise it's *to do* if `check` lists one in that locale, and else *done*. A key that the source lacks is none of those.
+- A worksheet has a block for each message to do, in the source's order: the source's texts and then the locale's, as `browse` shows them, the locale's problems, and a line to fill for each needed form, in the order of `:rules`. No line ends with an ASCII space, but a text keeps any other kind at its end.
+- A sheet's first line is `@worksheet LOCALE`, where LOCALE is all the rest of the line. The other lines are read like a locale's, but with no `@plural`, and all of their mistakes are listed.
+- `merge` judges each message of a sheet by the first rule that fits. It's skipped if all its texts are empty, or if it's done and has the file's forms and texts, in any order. It's refused if it isn't to do, or if the sheet's lines alone would give it a problem. Otherwise it's taken.
+- A sheet's messages are in the order of their first lines, both for refusals and at the end of the file. A taken message's lines are written together, as `key[few] = text`, where its first old line was, and its other old lines go.
+- Those lines end with CR LF if the file's first line does, and else LF. Everything else in the file stays as it was, except that an unended last line is ended. If nothing is taken, the file isn't written.
+- If the locale's file changes while `merge` is judging a sheet, it judges the sheet again, so two merges at once both count.
+- Another locale that's a link to the merged file shows the new texts too. A hard link to it keeps the old ones.
+- `merge` prints its results after it has saved the file. If it then can't print, it exits with 2, and the file is new.
