@@ -189,6 +189,11 @@ pub fn problems(catalog: Catalog, key: Str) -> List<Problem> {
   found
 }
 
+// Returns what would be wrong with these forms, in a locale that has this rule.
+pub fn faults_against(source: [Form], forms: [Form], rule: Rule) -> List<Fault> {
+  faults(forms, rule, form_check.is_plural(source), declared_in(source))
+}
+
 // Points to each translation of a key that the source doesn't have.
 fn strays(catalog: Catalog, key: Str) -> List<Problem> {
   claim result.is_empty() == every locale in catalog.locales { locale.forms(key).is_empty() }
