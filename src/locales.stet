@@ -30,6 +30,11 @@ pub fn Locale.forms(self, key: Str) -> [Form] {
   if @messages.get(key) is some(forms) { forms } else { [] }
 }
 
+// What comes before the = in a line.
+pub fn label_of(key: Str, category: Category?) -> Text {
+  if category is some(plural) { "{key}[{plural.name}]" } else { key }
+}
+
 // Each key has a form, and the placeholders that are kept beside a text are the ones found in it.
 pub spec fn is_as_written(messages: Map<Text, List<Form>>) -> Bool {
   every _, forms in messages {

@@ -8,6 +8,8 @@ import ./catalogs { BadCatalog, Catalog }
 import ./check
 import ./folder
 import ./report
+import ./translations
+import ./worksheet
 
 // Checks the plural forms and placeholders in a folder of LOCALE.messages files.
 data Options {
@@ -16,8 +18,9 @@ data Options {
 }
 
 type Command =
-  | browse(folder: cli.File)  // find messages at a prompt, and see them in every locale
-  | check(folder: cli.File)   // list every problem, and exit with 1 if there are any
+  | browse(folder: cli.File)              // find messages at a prompt, and see them in every locale
+  | check(folder: cli.File)               // list every problem, and exit with 1 if there are any
+  | todo(folder: cli.File, locale: Text)  // print a worksheet of the messages that a locale needs
 
 Options is cli.Cli { source as "--source LOCALE", command as "COMMAND" }
 
@@ -59,6 +62,12 @@ fn run_check(path: Path, source: Str) -> u8 {
   if findings.is_empty() { 0 } else { 1 }
 }
 
+fn run_todo(path: Path, source: Str, locale: Str) -> u8 {
+  catalog = catalogs.parse(folder.read_files(path), source)
+  io.write_stdout(worksheet.write(translations.find(catalog, locale)))
+  0
+}
+
 fn run(options: Options) -> u8 {
   claim before browse.run(path, source) {
     options.command is :browse(named) and path == named.path() and source == options.source
@@ -70,6 +79,7 @@ fn run(options: Options) -> u8 {
       0
     }
     :check(named) => run_check(named.path(), options.source)
+    :todo(named, locale) => run_todo(named.path(), options.source, locale)
   }
 }
 

@@ -4,6 +4,7 @@ import extra/tui
 import server/scenarios {
   HostProcess, CommandResult, becomes_true, remove_file, run_command, start_command, write_file,
 }
+import ./samples { polish_file, source_file }
 
 const english = """
   hello = Hello, \{user:text}
@@ -402,5 +403,87 @@ test "a text of only isolates is empty" with scenarios {
       stdout: "he.messages:1: a: the text is empty\n"
         + "Checked 1 message in en, he: 0 valid, 1 with problems.\n",
     }
+  })
+}
+
+test "todo prints a block for each message that the locale needs" with scenarios {
+  files = [
+    ("en.messages", source_file),
+    ("pl.messages", polish_file),
+    ("de.messages", "save = Speichern\n"),
+  ]
+  with_files(files, () => {
+    expect run_command("todo c pl") == CommandResult {
+      stdout: """
+        @worksheet pl
+        # 4 to do, 1 done, 1 waiting for the source
+        # Forms: one (1), few (2), many (0)
+
+        # en Save \{name:text}
+        # pl.messages: save: not translated
+        save =
+
+        # en [one] \{n:int} file
+        # en [other] \{n:int} files
+        # pl [one] \{n:int} plik
+        # pl [other] \{n:int} pliki
+        # pl.messages:2: files: missing form [few], needed for a count of 2
+        # pl.messages:2: files: missing form [many], needed for a count of 0
+        # pl.messages:4: files: extra form [other], which no count uses
+        files[one] =
+        files[few] =
+        files[many] =
+
+        # en Close
+        # pl
+        # pl.messages:5: close: the text is empty
+        close =
+
+        # en Help
+        # pl.messages: help: not translated
+        help =
+
+        """,
+    }
+  })
+}
+
+test "todo takes another source, and shows its texts as browse does" with scenarios {
+  german = """
+    cats[one] = \u{2068}\{n:int}\u{2069} Katze
+    cats[other] = \u{2068}\{n:int}\u{2069} Katzen
+    warn = A\u{1b}[2Jb
+    """
+  with_files([("de.messages", german), ("fr.messages", "@plural one: n = 0, 1\n")], () => {
+    expect run_command("--source de todo c fr") == CommandResult {
+      stdout: """
+        @worksheet fr
+        # 2 to do, 0 done, 0 waiting for the source
+        # Forms: one (0), other (2)
+
+        # de [one] \{n:int} Katze
+        # de [other] \{n:int} Katzen
+        # fr.messages: cats: not translated
+        cats[one] =
+        cats[other] =
+
+        # de A\u{fffd}[2Jb
+        # fr.messages: warn: not translated
+        warn =
+
+        """,
+    }
+  })
+}
+
+test "todo needs a translation, in a catalog that check would accept" with scenarios {
+  with_files([("en.messages", "a = A\n"), ("pl.messages", "")], () => {
+    name = each("en", "xx", "../c/pl")
+    expect run_command("todo c {name}")
+      == CommandResult { exit_code: 2, stderr: "{name}: not a translation in this catalog\n" }
+
+    write_file("c/de.messages.txt", "")
+    expect run_command("todo c pl")
+      == CommandResult { exit_code: 2, stderr: misnamed("de.messages.txt", "de.messages") }
   })
 }

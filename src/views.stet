@@ -2,7 +2,8 @@
 import unicode
 import ./catalogs { Catalog }
 import ./check { is_valid }
-import ./plural { Category }
+import ./locales { Form }
+import ./plural { Category, Rule }
 import ./report
 
 // The last line tells the translator that the message is valid.
@@ -36,13 +37,20 @@ fn form_rows(catalog: Catalog, key: Str) -> List<List<Text>> {
   for locale in catalog.locales {
     forms = locale.forms(key)
     if forms.is_empty() { rows.push([locale.name, "(missing)"]) }
-    for form in forms {
-      label = if form.category is some(category) { "[{category.name}] " } else { "" }
-      rows.push([locale.name, label + readable(form.text)])
-    }
+    for form in forms { rows.push([locale.name, labeled(form)]) }
   }
 
   rows
+}
+
+fn labeled(form: Form) -> Text {
+  label = if form.category is some(category) { "[{category.name}] " } else { "" }
+  label + readable(form.text)
+}
+
+// A form by itself, as a message's table shows it.
+pub fn form_cell(form: Form) -> Text {
+  unicode.format_table([[labeled(form)]], []).trim_suffix("\n")
 }
 
 proof fn problem_is_no_verdict(text: [u8]) {
@@ -67,13 +75,11 @@ pub fn matches(catalog: Catalog, keys: [Text]) -> Text {
 
 // Shows the forms that each locale needs, each with a count that uses it.
 pub fn rules(catalog: Catalog) -> Text {
-  indented(catalog.locales.map(locale => {
-    needed = Category.all.filter_map(category => {
-      "{category.name} ({try locale.rule.example(category)})"
-    })
+  indented(catalog.locales.map(locale => [locale.name, needed_forms(locale.rule)]))
+}
 
-    [locale.name, needed.join(", ")]
-  }))
+pub fn needed_forms(rule: Rule) -> Text {
+  Category.all.filter_map(category => "{category.name} ({try rule.example(category)})").join(", ")
 }
 
 // Translators put these around a placeholder on purpose, and the table would mark them as damage.

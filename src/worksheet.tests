@@ -1,0 +1,34 @@
+import ./samples { catalog_of }
+
+fn lines_for(name: Str, original: Str, translated: Str) -> List<Text> {
+  catalog = catalog_of([("en", original), (name, translated)])
+  write(translations.find(catalog, name)).split('\n').map(line => "{line}")
+}
+
+expect lines_for("ja", "a = A", "a = あ\nold = x")
+  == ["@worksheet ja", "# 0 to do, 1 done, 0 waiting for the source", "# Forms: other (0)", ""]
+
+test "the lines to fill follow the source and the rule, and not what the locale has" {
+  original = "a[other] = As\nb = B\na[one] = A"
+  lines = lines_for("tlh", original, "@plural many: n = 0; two: n = 5\nb[one] = x\na = x")
+  expect lines.filter(line => line.ends_with("=")) == ["a[two] =", "a[many] =", "a[other] =", "b ="]
+}
+
+test "no line ends with a space, even one that a direction mark hid" {
+  lines = lines_for("ja", "a[one] = A \u{200f}\na[other] = As \u{2069}", "a[other] = \u{200e}")
+  expect lines[4..7] == ["# en [one] A", "# en [other] As", "# ja [other]"]
+}
+
+test "a text keeps its wide spaces, and nothing acts on the terminal" {
+  expect lines_for("ja", "a = \u{3000}A\t\u{202e}\u{2028}:\u{a0}", "")[4]
+    == "# en \u{3000}A\u{fffd}\u{fffd}\u{fffd}:\u{a0}"
+
+  lines = lines_for("x\u{1b}\n", "a = A", "@plural other\na = \{\u{1b}}")
+  expect lines[0] == "@worksheet x\u{fffd}\u{fffd}"
+  expect lines[5..] == [
+    "# x\u{fffd}\u{fffd} \{\u{fffd}}",
+    "# x\u{fffd}\u{fffd}.messages:2: a: \{\u{fffd}} should be \{name:type}",
+    "a =",
+    "",
+  ]
+}
