@@ -107,6 +107,35 @@ pub fn parse(name: Str, contents: [u8]) -> Locale fails BadFile {
   fail BadFile { mistakes }
 }
 
+// A worksheet that has come back from the translator of this locale.
+pub data Sheet { locale: Text, messages: Map<Text, List<Form>> }
+
+// A sheet is read like a locale's file, after a first line that names the locale.
+pub fn parse_sheet(contents: [u8]) -> Sheet fails BadFile {
+  var locale = "", draft = Draft { is_sheet: true }, mistakes = List<Mistake>(), line = 0
+  for bytes in (contents.strip_prefix("\u{feff}") else contents).split('\n') {
+    line += 1
+    {
+      if line == 1 { locale = parse_heading(bytes) } else { draft.add_line(bytes, line) }
+    } catch e {
+      mistakes.push(Mistake { line, reason: e.reason })
+    }
+  }
+
+  if not mistakes.is_empty() { fail BadFile { mistakes } }
+  Sheet { locale, messages: take draft.messages }
+}
+
+// A locale's name comes from a file's, so it may have spaces in it.
+fn parse_heading(bytes: [u8]) -> Text {
+  text = line_text(bytes)
+  if text.words().first() != "@worksheet" or text == "@worksheet" {
+    fail BadLine { reason: "expected @worksheet LOCALE" }
+  }
+
+  text.trim_prefix("@worksheet").trim()
+}
+
 fn built_in_rule(locale: Str) -> Rule? {
   rule_syntax.parse(try known_rules.for_locale(locale)) catch e {
     panic("a built-in rule is wrong: {e.reason}")
@@ -115,6 +144,7 @@ fn built_in_rule(locale: Str) -> Rule? {
 
 // What has been read so far. After a bad @plural line, `has_rule_line` is set but `rule` isn't.
 type Draft {
+  is_sheet: Bool = false,
   has_rule_line: Bool = false,
   rule: Rule? = none,
   messages: Map<Text, List<Form>> = Map(),
@@ -129,17 +159,24 @@ fn Draft.add_line(edit self, bytes: [u8], line: Int) {
     if has_line(old @messages, earlier) { has_line(@messages, earlier) }
   }
 
-  if bytes.trim().has('\r') {
-    fail BadLine { reason: "this line has a CR inside it; end each line with LF or CR LF" }
-  }
-
-  text = bytes.trim().utf8() else fail BadLine { reason: "this line isn't UTF-8" }
+  text = line_text(bytes)
   if text.is_empty() or text.starts_with("#") { return }
   if text.starts_with("@") { @add_rule(text) } else { @add_form(text, line) }
 }
 
+fn line_text(bytes: [u8]) -> Str {
+  if bytes.trim().has('\r') {
+    fail BadLine { reason: "this line has a CR inside it; end each line with LF or CR LF" }
+  }
+
+  bytes.trim().utf8() else fail BadLine { reason: "this line isn't UTF-8" }
+}
+
 fn Draft.add_rule(edit self, text: Str) {
   if text.words().first() != "@plural" { fail BadLine { reason: "only @plural may start with @" } }
+  if @is_sheet {
+    fail BadLine { reason: "a worksheet may have no @plural line" }
+  }
 
   if @has_rule_line {
     fail BadLine { reason: "the file already has a @plural line" }
