@@ -1,9 +1,10 @@
-// Puts the check's results into words.
+// Puts the results of a check or a merge into words.
 import printf
 import ./catalogs { BadCatalog, Catalog }
 import ./check { Finding, Problem, are_findings, is_valid }
 import ./form_check
 import ./placeholder_check
+import ./verdicts { Judged, Refusal }
 
 // How a truthful summary ends.
 pub spec fn tally(catalog: Catalog) -> [u8] {
@@ -68,6 +69,32 @@ fn problem_line(key: Str, problem: Problem) -> Text {
 
   (number, words) = describe(problem.fault)
   "{safe(catalogs.place(problem.locale, number))}: {safe(key)}: {safe(words)}\n"
+}
+
+// Returns the lines of each refusal, and then a summary.
+pub fn merge_results(sheet_name: Str, locale: Str, messages: [Judged]) -> Text {
+  var output = ""
+  for message in messages {
+    :refused(refusal) = message.verdict else continue
+    for (number, words) in describe_refusal(refusal) {
+      output.add(line("{sheet_name}:{number else message.forms[0].line}: {message.key}: {words}"))
+    }
+  }
+
+  taken = messages.count(message => message.verdict is :taken).with_commas()
+  refused = messages.count(message => message.verdict is :refused(_)).with_commas()
+  skipped = messages.count(message => message.verdict is :skipped).with_commas()
+  output + line("{locale}: {taken} taken, {refused} refused, {skipped} skipped.")
+}
+
+// A reason with no line of its own is about the whole message.
+fn describe_refusal(refusal: Refusal) -> List<(Int?, Text)> {
+  match refusal {
+    :already_done => [(none, "already done, with other texts")]
+    :waiting => [(none, "waiting for the source")]
+    :not_in_source => [(none, "the source has no such message")]
+    :faulty(faults) => faults.map(fault => describe(fault))
+  }
 }
 
 // Returns the line that's at fault, if there is one, and what's wrong.

@@ -1,0 +1,37 @@
+// Decides what becomes of each message in a sheet.
+import ./check { Fault }
+import ./locales { Form, Sheet }
+import ./translations { Translation }
+import ./visibility { is_legible }
+
+pub type Verdict = skipped | refused(Refusal) | taken
+pub type Refusal = already_done | waiting | not_in_source | faulty(List<Fault>)
+
+// A message as the sheet has it.
+pub data Judged { key: Text, forms: List<Form>, verdict: Verdict }
+
+pub fn judge_all(translation: Translation, sheet: Sheet) -> List<Judged> {
+  sheet.messages.map((key, forms) => Judged { key, forms, verdict: judge(translation, key, forms) })
+}
+
+fn judge(translation: Translation, key: Str, forms: [Form]) -> Verdict {
+  if not forms.any(form => is_legible(form.text)) { return :skipped }
+
+  match translation.status(key) else return :refused(:not_in_source) {
+    :waiting => :refused(:waiting)
+    :done if has_same_texts(translation.locale.forms(key), forms) => :skipped
+    :done => :refused(:already_done)
+    :to_do => {
+      faults = translation.faults(key, forms)
+      if faults.is_empty() { :taken } else { :refused(:faulty(faults)) }
+    }
+  }
+}
+
+// The order doesn't matter. A message that's done repeats no form, so the sizes settle the rest.
+fn has_same_texts(done: [Form], forms: [Form]) -> Bool {
+  done.size == forms.size
+    and done.all(
+      kept => forms.any(form => form.category == kept.category and form.text == kept.text)
+    )
+}
