@@ -51,6 +51,11 @@ pub fn place(locale: Str, line: Int?) -> Text {
   if line is some(number) { "{locale}{extension}:{number}" } else { "{locale}{extension}" }
 }
 
+// The same for any other file.
+pub fn place_in(file: Str, line: Int?) -> Text {
+  if line is some(number) { "{file}:{number}" } else { file }
+}
+
 // For claims: the locale that a file holds, or none if it isn't understood.
 fn locale_in(file: File) -> Locale? {
   :bytes(contents) = file.contents else return none

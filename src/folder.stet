@@ -1,4 +1,5 @@
-// Reads a catalog's folder.
+// Reads a catalog's folder, and replaces a file in it.
+import file_changes { Snapshot }
 import io
 import ./catalogs { Contents, File, is_locale_file, is_misnamed }
 import ./links
@@ -61,6 +62,23 @@ pub fn read_files(folder: Path) -> List<File> {
 fn read_locale(folder: Path, name: Str) -> Contents {
   if links.leads_outside(folder, name) { return :outside_link }
   :bytes(io.read(path_in(folder, name)))
+}
+
+pub fn is_link(folder: Path, name: Str) -> Bool {
+  io.stat_no_follow(path_in(folder, name))?.kind == :link
+}
+
+// Replaces the whole file in one step. If it no longer holds `before`, it's left alone and the
+// result is false, so that nobody's edit is lost.
+pub fn replace_file(folder: Path, name: Str, before: [u8], after: [u8]) -> Bool {
+  Snapshot { bytes: copy before }.replace_if_unchanged(
+    path_in(folder, name),
+    after,
+  ) catch io.Error { reason: :changed, .. } {
+    return false
+  }
+
+  true
 }
 
 fn path_in(folder: Path, name: Str) -> Path { "{folder}/{name}" }

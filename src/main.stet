@@ -7,6 +7,7 @@ import ./browse
 import ./catalogs { BadCatalog, Catalog }
 import ./check
 import ./folder
+import ./merge
 import ./report
 import ./translations
 import ./worksheet
@@ -21,15 +22,24 @@ type Command =
   | browse(folder: cli.File)              // find messages at a prompt, and see them in every locale
   | check(folder: cli.File)               // list every problem, and exit with 1 if there are any
   | todo(folder: cli.File, locale: Text)  // print a worksheet of the messages that a locale needs
+  // put a worksheet's correct messages in its locale's file
+  | merge(folder: cli.File, sheet: cli.File)
 
 Options is cli.Cli { source as "--source LOCALE", command as "COMMAND" }
 
-// Nothing is written, moved or removed, whatever package.stet allows.
-claim never uses files except [files.read]
+// Nothing else is written, moved or removed, whatever package.stet allows.
+claim never uses files except [files.read, folder.replace_file]
 claim never uses programs
 
-// Apart from what's typed, every read goes through the function that keeps it inside the folder.
-claim never uses files except [folder.read_files, io.stdin, io.Reader.read_line]
+// Apart from what's typed and the sheet, every file is reached by its name inside the folder.
+claim never uses files except [
+  folder.read_files,
+  folder.is_link,
+  folder.replace_file,
+  merge.read_sheet,
+  io.stdin,
+  io.Reader.read_line,
+]
 
 // What `check` owes the translator, once it has read this catalog.
 spec fn is_truthful(code: u8, printed: [u8]?, catalog: Catalog) -> Bool {
@@ -73,6 +83,10 @@ fn run(options: Options) -> u8 {
     options.command is :browse(named) and path == named.path() and source == options.source
   }
 
+  claim before folder.replace_file(path, _, _, _) {
+    options.command is :merge(named, _) and path == named.path()
+  }
+
   match options.command {
     :browse(named) => {
       browse.run(named.path(), options.source)
@@ -80,6 +94,7 @@ fn run(options: Options) -> u8 {
     }
     :check(named) => run_check(named.path(), options.source)
     :todo(named, locale) => run_todo(named.path(), options.source, locale)
+    :merge(named, sheet) => merge.run(named.path(), options.source, sheet.path())
   }
 }
 

@@ -2,7 +2,8 @@
 import file_details
 import extra/tui
 import server/scenarios {
-  HostProcess, CommandResult, becomes_true, remove_file, run_command, start_command, write_file,
+  HostProcess, CommandResult, becomes_true, read_file, remove_file, run_command, start_command,
+  write_file,
 }
 import ./samples { polish_file, source_file }
 
@@ -485,5 +486,134 @@ test "todo needs a translation, in a catalog that check would accept" with scena
     write_file("c/de.messages.txt", "")
     expect run_command("todo c pl")
       == CommandResult { exit_code: 2, stderr: misnamed("de.messages.txt", "de.messages") }
+  })
+}
+
+const polish_sheet = """
+  @worksheet pl
+  # filled in
+  help = Pomoc
+  save = Zapisz \{name:date}
+  files[one] = \{n:int} plik
+  files[few]=\{n:int} pliki
+  files[many] = \{n:int} plików
+  close =
+  open = Otwieraj
+  days[one] = \{n:int} dzień
+  gone = Nic
+
+  """
+
+test "merge takes what's correct, says why it refuses the rest, and can be run again"
+    with scenarios {
+  refusals = """
+    w.txt:4: save: wrong type in \{name:date}, as the source has \{name:text}
+    w.txt:9: open: already done, with other texts
+    w.txt:10: days: waiting for the source
+    w.txt:11: gone: the source has no such message
+
+    """
+  merged = """
+    # Polski
+    files[one] = \{n:int} plik
+    files[few] = \{n:int} pliki
+    files[many] = \{n:int} plików
+    open = Otwórz
+    close =
+    old = Stare
+    help = Pomoc
+
+    """
+  with_files([("en.messages", source_file), ("pl.messages", polish_file)], () => {
+    write_file("w.txt", polish_sheet)
+    expect run_command("merge c w.txt")
+      == CommandResult { exit_code: 1, stdout: refusals + "pl: 2 taken, 4 refused, 1 skipped.\n" }
+    expect run_command("check c") == CommandResult {
+      exit_code: 1,
+      stdout: """
+        pl.messages: save: not translated
+        pl.messages:6: close: the text is empty
+        en.messages:6: days: missing form [one], needed for a count of 1
+        pl.messages: days: not translated
+        pl.messages:7: old: the source has no such message
+        Checked 7 messages in en, pl: 3 valid, 4 with problems.
+
+        """,
+    }
+
+    expect run_command("merge c w.txt")
+      == CommandResult { exit_code: 1, stdout: refusals + "pl: 0 taken, 4 refused, 3 skipped.\n" }
+    expect read_file("c/pl.messages") == merged
+    expect read_file("c/en.messages") == source_file and read_file("w.txt") == polish_sheet
+  })
+}
+
+test "nothing is taken from a sheet that can't be read or understood" with scenarios {
+  with_files([("en.messages", "a = A\nb = B\n"), ("ja.messages", "")], () => {
+    expect run_command("merge c w.txt")
+      == CommandResult { exit_code: 2, stderr: "msgcheck: \"w.txt\": no such file or folder\n" }
+
+    write_file("w.txt", "@worksheet ja\na = あ\nb い\n")
+    name = each("w.txt", "./w.txt", "c/..//w.txt")
+    expect run_command("merge c {name}")
+      == CommandResult { exit_code: 2, stderr: "{name}:3: expected KEY = TEXT\n" }
+    expect read_file("c/ja.messages") == ""
+
+    write_file("fixed.txt", "\u{feff}@worksheet ja\r\na = ア\r\nb = イ\r\n")
+    expect run_command("merge c fixed.txt")
+      == CommandResult { stdout: "ja: 2 taken, 0 refused, 0 skipped.\n" }
+    expect read_file("c/ja.messages") == "a = ア\nb = イ\n"
+  })
+}
+
+test "merge needs a translation, in a catalog that check would accept" with scenarios {
+  with_files([("en.messages", "a ="), ("de.messages", "a = A")], () => {
+    name = each("de", "xx", "../c/en")
+    write_file("w.txt", "@worksheet {name}\na = B")
+    expect run_command("merge c w.txt --source de")
+      == CommandResult { exit_code: 2, stderr: "{name}: not a translation in this catalog\n" }
+
+    write_file("w.txt", "@worksheet en\na = B")
+    write_file("c/ja.messages", "junk")
+    expect run_command("merge c w.txt --source de")
+      == CommandResult { exit_code: 2, stderr: "ja.messages:1: expected KEY = TEXT\n" }
+    expect read_file("c/en.messages") == "a =" and read_file("c/de.messages") == "a = A"
+
+    remove_file("c/ja.messages")
+    expect run_command("merge c w.txt --source de").exit_code == 0
+    expect read_file("c/en.messages") == "a = B\n"
+  })
+}
+
+test "if nothing is taken, not even an unended line is touched" with scenarios {
+  with_files([("en.messages", source_file), ("pl.messages", "close =")], () => {
+    write_file("w.txt", run_command("todo c pl").stdout)
+    expect run_command("merge c w.txt")
+      == CommandResult { stdout: "pl: 0 taken, 0 refused, 5 skipped.\n" }
+    expect read_file("c/pl.messages") == "close ="
+  })
+}
+
+test "merge refuses a link, which todo reads" with scenarios {
+  with_files([("en.messages", "a = A"), ("de.messages", "")], () => {
+    link("de.messages", "c/de-AT.messages")
+    write_file("w.txt", run_command("todo c de-AT").stdout + each("", "a = Servus"))
+    expect run_command("merge c w.txt") == CommandResult {
+      exit_code: 2,
+      stderr: "de-AT.messages: this is a link, which merge won't change; put the file itself here\n",
+    }
+
+    expect read_file("c/de.messages") == ""
+  })
+}
+
+test "merge prints no results if the file can't be written" with scenarios {
+  with_files([("en.messages", "a = A"), ("de.messages", "# Alt")], () => {
+    write_file("w.txt", "@worksheet de\na = Neu\ngone = Weg")
+    locked: Path = if each(true, false) { "c" } else { "c/de.messages" }
+    scenarios.main_host().run_function(() => file_details.chmod(locked, 0o555))
+    result = run_command("merge c w.txt")
+    expect result.exit_code == 2 and result.stdout == "" and result.stderr.contains("de.messages")
+    expect read_file("c/de.messages") == "# Alt"
   })
 }

@@ -55,5 +55,14 @@ code=0
 [ ! -s out ]
 [ "$(tail -n 1 err)" = "$refusal" ]
 
+# A link that the command line names is followed, even if it's inside the folder.
+ln -s . app/self
+try_link en.messages check app/self 0 "$valid" ''
+: > app/fr.messages
+printf '@worksheet fr\na = Enregistrer\n' > sheet
+ln -s ../sheet app/sheet
+[ "$("$PROGRAM" merge app/self app/sheet)" = 'fr: 1 taken, 0 refused, 0 skipped.' ]
+rm app/fr.messages
+
 try_link gone check app 2 '' 'msgcheck: "app/de.messages": no such file or folder'
 try_link de.messages check app 2 '' 'msgcheck: "app/de.messages": the path or the operation is invalid'
