@@ -1,5 +1,6 @@
 // These tests run the real main on a simulated machine.
 import file_details
+import sim
 import extra/tui
 import server/scenarios {
   HostProcess, CommandResult, becomes_true, read_file, remove_file, run_command, start_command,
@@ -615,5 +616,49 @@ test "merge prints no results if the file can't be written" with scenarios {
     result = run_command("merge c w.txt")
     expect result.exit_code == 2 and result.stdout == "" and result.stderr.contains("de.messages")
     expect read_file("c/de.messages") == "# Alt"
+  })
+}
+
+fn with_two_sheets(scene: fn()) {
+  with_files([("en.messages", "a = A\nb = B\nc = C"), ("de.messages", "a =\n# Alt\n")], () => {
+    write_file("one.txt", "@worksheet de\na = Eins\nb = Eins")
+    write_file("two.txt", "@worksheet de\na = Zwei\nc = Zwei")
+    scene()
+  })
+}
+
+// With no reads the files are compared, and `todo` shows that a leftover draft does no harm. A
+// second run that takes nothing doesn't touch the disk, so it can't make the first one's work last.
+test "a merge that's interrupted leaves the file wholly old or wholly new" with scenarios {
+  reads: List<Text> = if each(false, true) { ["todo c de"] } else { [] }
+  with_two_sheets(() => {
+    scenarios.check_all_or_nothing("merge c one.txt", reads: reads, second_run_lasts: false)
+  })
+}
+
+test "two merges at once both count, and neither alters what the other has done" with scenarios {
+  with_two_sheets(() => scenarios.check_concurrent("merge c one.txt", "merge c two.txt"))
+}
+
+// An editor takes no turn, so its save is lost if it comes during the five quick calls that
+// `replace_if_unchanged` makes from its last look at the file to its rename.
+test "a message that's finished in an editor during a merge is kept" with scenarios {
+  with_two_sheets(() => {
+    var outcomes = List<(Int, Text?)>()
+    loop {
+      write_file("c/de.messages", "a =")
+      (result, some(_)) = sim.pause_at_file_operation(
+        outcomes.size + 1,
+        1m,
+        () => run_command("merge c one.txt"),
+        _ => write_file("c/de.messages", "a = Hand"),
+      ) else break
+      outcomes.push((result.exit_code, read_file("c/de.messages")))
+    }
+
+    lost: (Int, Text?) = (0, "a = Eins\nb = Eins\n")
+    expect outcomes.count(outcome => outcome == lost) <= 5
+    outcomes.dedup()
+    expect outcomes == [(1, "a = Hand\nb = Eins\n"), lost, (0, "a = Hand")]
   })
 }

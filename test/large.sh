@@ -1,5 +1,5 @@
 #!/bin/sh
-# Runs both commands on 5,000 messages in twelve languages, with three planted mistakes.
+# Runs every command on 5,000 messages in twelve languages, with three planted mistakes.
 set -eu
 
 mkdir app
@@ -49,3 +49,23 @@ diff expected out
 
 printf 'welcome 4321\n1\n' | "$PROGRAM" browse app > out
 [ "$(grep -c '^  [a-z][a-z]  Welcome back to page 4321,' out)" = 12 ]
+
+# A locale's round trip: first the one message that it lacks a form of, and then all of them.
+fill_in() {
+  sed -e '/^screen.*title =$/s/$/ {user:text}/' -e '/^screen.*] =$/s/$/ {n:int}/' > sheet
+}
+
+"$PROGRAM" todo app ar | fill_in
+[ "$("$PROGRAM" merge app sheet)" = 'ar: 1 taken, 0 refused, 0 skipped.' ]
+
+printf '\357\273\277# Arabic\r\n' > app/ar.messages
+chmod 640 app/ar.messages
+"$PROGRAM" todo app ar | fill_in
+[ "$(sed -n 2p sheet)" = '# 5,000 to do, 0 done, 0 waiting for the source' ]
+[ "$("$PROGRAM" merge app sheet)" = 'ar: 5,000 taken, 0 refused, 0 skipped.' ]
+[ "$("$PROGRAM" merge app sheet)" = 'ar: 0 taken, 0 refused, 5,000 skipped.' ]
+{ printf '\357\273\277# Arabic\n'; grep '^screen' sheet; } | awk '{ print $0 "\r" }' |
+  cmp - app/ar.messages
+ls -l app/ar.messages | grep -q '^-rw-r-----'
+[ "$(ls -A app | wc -l)" -eq 12 ]
+"$PROGRAM" check app | tail -n 1 | grep -q '4,998 valid, 2 with problems'
