@@ -189,9 +189,32 @@ pub fn problems(catalog: Catalog, key: Str) -> List<Problem> {
   found
 }
 
+// What a valid message has in each locale.
+pub spec fn passes_both(source: [Form], forms: [Form], rule: Rule) -> Bool {
+  has_right_forms(forms, rule, any form in source { form.category is not none })
+    and match_all(forms, source)
+}
+
+pub spec fn match_all(forms: [Form], source: [Form]) -> Bool {
+  every form in forms {
+    every original in source { matches(form, original) }
+  }
+}
+
 // Returns what would be wrong with these forms, in a locale that has this rule.
 pub fn faults_against(source: [Form], forms: [Form], rule: Rule) -> List<Fault> {
-  faults(forms, rule, form_check.is_plural(source), declared_in(source))
+  claim if source.size > 0 and (forms == source or match_all(source, source)) {
+    result.is_empty() == passes_both(source, forms, rule)
+  }
+
+  declared = declared_in(source)
+  prove if source.size > 0 and match_all(source, source) {
+    every form in source { fits(form, declared) }
+  } by {
+    prove every form in source { fits(form, declared) } by { matching_fits(form, source, declared) }
+  }
+
+  faults(forms, rule, form_check.is_plural(source), declared)
 }
 
 // Points to each translation of a key that the source doesn't have.

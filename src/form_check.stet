@@ -17,7 +17,7 @@ pub fn is_plural(source: [Form]) -> Bool {
   source.any(form => form.category is not none)
 }
 
-spec fn can_produce(rule: Rule, category: Category) -> Bool {
+pub spec fn can_produce(rule: Rule, category: Category) -> Bool {
   any count: Count { assigns(rule.clauses, count, category) }
 }
 

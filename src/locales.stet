@@ -112,8 +112,24 @@ pub data Sheet { locale: Text, messages: Map<Text, List<Form>> }
 
 // A sheet is read like a locale's file, after a first line that names the locale.
 pub fn parse_sheet(contents: [u8]) -> Sheet fails BadFile {
+  claim if succeeds { is_as_written(result.messages) }
+
+  // No line is passed over: each one is understood, and each entry is kept.
+  claim if succeeds { Draft.add_line never failed }
+  claim if succeeds {
+    every at, bytes in lines_of(contents) {
+      if at > 0 and is_entry(bytes) { has_line(result.messages, at + 1) }
+    }
+  }
+
   var locale = "", draft = Draft { is_sheet: true }, mistakes = List<Mistake>(), line = 0
+  spec lines = lines_of(contents)
   for bytes in (contents.strip_prefix("\u{feff}") else contents).split('\n') {
+    invariant 0 <= line <= lines.size and _rest.remaining() == lines[line..]
+    invariant not mistakes.is_empty() or every at in 1..line {
+      if is_entry(lines[at]) { has_line(draft.messages, at + 1) }
+    }
+
     line += 1
     {
       if line == 1 { locale = parse_heading(bytes) } else { draft.add_line(bytes, line) }

@@ -10,11 +10,29 @@ pub type Refusal = already_done | waiting | not_in_source | faulty(List<Fault>)
 // A message as the sheet has it.
 pub data Judged { key: Text, forms: List<Form>, verdict: Verdict }
 
+spec fn deserves(translation: Translation, key: Str, forms: [Form]) -> Bool {
+  translation.needs(key) and translation.accepts(key, forms)
+}
+
+spec fn is_unfilled(forms: [Form]) -> Bool {
+  every form in forms { not is_legible(form.text) }
+}
+
 pub fn judge_all(translation: Translation, sheet: Sheet) -> List<Judged> {
+  claim result.map(message => message.key) == sheet.messages.keys()
+  claim every message in result {
+    sheet.messages.get(message.key) == message.forms
+      and (message.verdict is :taken) == deserves(translation, message.key, message.forms)
+      and if is_unfilled(message.forms) { message.verdict is :skipped }
+  }
+
   sheet.messages.map((key, forms) => Judged { key, forms, verdict: judge(translation, key, forms) })
 }
 
 fn judge(translation: Translation, key: Str, forms: [Form]) -> Verdict {
+  claim (result is :taken) == deserves(translation, key, forms)
+  claim if is_unfilled(forms) { result is :skipped }
+
   if not forms.any(form => is_legible(form.text)) { return :skipped }
 
   match translation.status(key) else return :refused(:not_in_source) {

@@ -1,6 +1,6 @@
 // Writes the sheet that a translator fills in.
 import ./check { Problem }
-import ./form_check
+import ./form_check { can_produce }
 import ./locales
 import ./plural { Category }
 import ./report
@@ -49,6 +49,15 @@ fn texts(locale: locales.Locale, key: Str) -> Text {
 
 // A plain text has no category.
 fn forms_to_fill(translation: Translation, key: Str) -> List<Category?> {
+  claim result.all_distinct(category => category)
+  claim if form_check.is_plural(translation.source.forms(key)) {
+    not result.has(none) and every category: Category {
+      result.has(category) == can_produce(translation.locale.rule, category)
+    }
+  } else {
+    result == [none]
+  }
+
   if not form_check.is_plural(translation.source.forms(key)) { return [none] }
 
   needed = Category.all.filter(category => translation.locale.rule.example(category) is not none)
