@@ -65,12 +65,24 @@ fn read_locale(folder: Path, name: Str) -> Contents {
 }
 
 pub fn is_link(folder: Path, name: Str) -> Bool {
+  claim never uses files except [io.stat_no_follow]
+
   io.stat_no_follow(path_in(folder, name))?.kind == :link
 }
 
 // Replaces the whole file in one step. If it no longer holds `before`, it's left alone and the
 // result is false, so that nobody's edit is lost.
 pub fn replace_file(folder: Path, name: Str, before: [u8], after: [u8]) -> Bool {
+  claim never uses files except [Snapshot.replace_if_unchanged]
+  claim before Snapshot.replace_if_unchanged(seen, path, contents, _) {
+    seen.bytes is some(bytes)
+      and bytes == before
+      and path == path_in(folder, name)
+      and contents == after
+  }
+
+  claim if succeeds { result == (Snapshot.replace_if_unchanged returned _) }
+
   Snapshot { bytes: copy before }.replace_if_unchanged(
     path_in(folder, name),
     after,

@@ -29,6 +29,7 @@ Options is cli.Cli { source as "--source LOCALE", command as "COMMAND" }
 
 // Nothing else is written, moved or removed, whatever package.stet allows.
 claim never uses files except [files.read, folder.replace_file]
+claim never uses folder.replace_file except [merge.attempt]
 claim never uses programs
 
 // Apart from what's typed and the sheet, every file is reached by its name inside the folder.
@@ -73,6 +74,14 @@ fn run_check(path: Path, source: Str) -> u8 {
 }
 
 fn run_todo(path: Path, source: Str, locale: Str) -> u8 {
+  claim before io.write_stdout(text) {
+    last folder.read_files(from) returned files
+      and from == path
+      and catalogs.parse(files, source) returns catalog
+      and translations.find(catalog, locale) returns translation
+      and text == worksheet.write(translation).bytes
+  }
+
   catalog = catalogs.parse(folder.read_files(path), source)
   io.write_stdout(worksheet.write(translations.find(catalog, locale)))
   0
@@ -85,6 +94,20 @@ fn run(options: Options) -> u8 {
 
   claim before folder.replace_file(path, _, _, _) {
     options.command is :merge(named, _) and path == named.path()
+  }
+
+  claim before run_todo(path, source, locale) {
+    options.command is :todo(named, name)
+      and locale == name
+      and path == named.path()
+      and source == options.source
+  }
+
+  claim before merge.run(path, source, sheet_path) {
+    options.command is :merge(named, sheet)
+      and path == named.path()
+      and source == options.source
+      and sheet_path == sheet.path()
   }
 
   match options.command {

@@ -55,3 +55,29 @@ pub fn Translation.faults(self, key: Str, forms: [Form]) -> List<Fault> {
 
   check.faults_against(@source.forms(key), forms, @locale.rule)
 }
+
+// The two have the same forms and texts, whichever lines those are on.
+fn is_unaltered(before: [Form], after: [Form]) -> Bool {
+  before.size == after.size and every at in 0..before.size {
+    before[at].category == after[at].category and before[at].text == after[at].text
+  }
+}
+
+// All that a merge may do to a locale: give a message that's to do forms that pass both checks.
+pub spec fn Translation.may_become(self, merged: Locale) -> Bool {
+  merged.rule == @locale.rule and every key: Text {
+    is_unaltered(@locale.forms(key), merged.forms(key))
+      or (@needs(key) and @accepts(key, merged.forms(key)))
+  }
+}
+
+pub fn Translation.allows(self, merged: Locale) -> Bool {
+  claim result == @may_become(merged)
+
+  merged.rule == @locale.rule
+    and @locale.messages.all((key, _) => merged.messages.has(key) or @locale.forms(key).is_empty())
+    and merged.messages.all((key, forms) => {
+      is_unaltered(@locale.forms(key), forms)
+        or (@status(key) == :to_do and @faults(key, forms).is_empty())
+    })
+}

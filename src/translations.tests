@@ -38,3 +38,25 @@ test "a status follows from the problems that check lists" (
     expect find(catalog, "pl").status(key) == expected
   }
 }
+
+test "a locale may only change by getting correct forms for messages that are to do" {
+  catalog = catalog_of([("en", source_file), ("pl", polish_file)])
+  polish = find(catalog, "pl")
+  fair = each(
+    "# Top\n{polish_file}",
+    "{polish_file}help = Pomoc",
+    polish_file.replace("close =", "close = Zamknij"),
+  )
+  expect polish.allows(locales.parse("pl", fair))
+
+  harmful = each(
+    polish_file.replace("Otwórz", "Otwieraj"),
+    polish_file.replace("old = Stare", ""),
+    polish_file.replace("close =", ""),
+    "{polish_file}save = Zapisz",
+    "{polish_file}gone = Nic",
+    "{polish_file}days[one] = \{n:int}\ndays[few] = \{n:int}\ndays[many] = \{n:int}",
+    "{polish_file}@plural other",
+  )
+  expect not polish.allows(locales.parse("pl", harmful))
+}

@@ -8,28 +8,35 @@ import ./translations { Translation }
 import ./views
 
 pub fn write(translation: Translation) -> Text {
-  var blocks = "", to_do = 0, done = 0, waiting = 0
-  for key, _ in translation.source.messages {
-    match translation.status(key) else panic("the source has its own keys") {
-      :to_do => {
-        to_do += 1
-        blocks.add("\n" + block(translation, key))
-      }
-      :done => done += 1
-      :waiting => waiting += 1
-    }
-  }
+  claim result.ends_with(blocks(translation, keys_to_do(translation)))
 
+  to_do = keys_to_do(translation)
+  done = translation.source.messages.count((key, _) => translation.status(key) == :done)
+  waiting = translation.source.messages.size - to_do.size - done
   report.line("@worksheet {translation.locale.name}")
-    + "# {to_do.with_commas()} to do, {done.with_commas()} done, "
+    + "# {to_do.size.with_commas()} to do, {done.with_commas()} done, "
     + "{waiting.with_commas()} waiting for the source\n"
     + "# Forms: {views.needed_forms(translation.locale.rule)}\n"
-    + blocks
+    + blocks(translation, to_do)
+}
+
+fn keys_to_do(translation: Translation) -> List<Text> {
+  claim result == translation.source.messages.keys().filter(key => translation.needs(key))
+
+  translation.source.messages.keys().filter(key => translation.status(key) == :to_do)
+}
+
+fn blocks(translation: Translation, keys: [Text]) -> Text {
+  claim result.bytes == keys.flat_map(key => block(translation, key).bytes)
+
+  var output = ""
+  for key in keys { output.add(block(translation, key)) }
+  output
 }
 
 fn block(translation: Translation, key: Str) -> Text {
   locale = translation.locale
-  var lines = texts(translation.source, key) + texts(locale, key)
+  var lines = "\n" + texts(translation.source, key) + texts(locale, key)
   for fault in translation.faults(key, locale.forms(key)) {
     lines.add("# " + report.problem_lines(key, [Problem { locale: locale.name, fault }]))
   }
