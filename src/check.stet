@@ -208,10 +208,10 @@ pub fn faults_against(source: [Form], forms: [Form], rule: Rule) -> List<Fault> 
   }
 
   declared = declared_in(source)
-  prove if source.size > 0 and match_all(source, source) {
-    every form in source { fits(form, declared) }
+  prove every form in source {
+    if match_all(source, source) { fits(form, declared) }
   } by {
-    prove every form in source { fits(form, declared) } by { matching_fits(form, source, declared) }
+    matching_fits(form, source, declared)
   }
 
   faults(forms, rule, form_check.is_plural(source), declared)
