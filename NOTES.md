@@ -41,10 +41,10 @@
 - Tab completes the keys that the last answer read, so a new key needs one answer first.
 - History lasts for one session. From a pipe, `browse` prints no greeting or prompt.
 - Where `browse` shows a text, it leaves out direction marks, embeddings and isolates, and shows control characters and direction overrides as U+FFFD. In the line for a problem or a mistake, all of those are U+FFFD.
-- For one locale, a source message is *waiting* if `check` lists a problem for it in the source. Otherwise it's *to do* if `check` lists one in that locale, and else *done*. A key that the source lacks is none of those.
+- A key that the source lacks is neither waiting, to do nor done, so a worksheet leaves it out.
 - A worksheet has a block for each message to do, in the source's order: the source's texts and then the locale's, as `browse` shows them, the locale's problems, and a line to fill for each needed form, in the order of `:rules`. No line ends with an ASCII space, but a text keeps any other kind at its end.
 - A sheet's first line is `@worksheet LOCALE`, where LOCALE is all the rest of the line. So no sheet can name a locale that has a control character in its name, or a space at either end. The other lines are read like a locale's, but with no `@plural`, and all of their mistakes are listed.
-- `merge` judges each message of a sheet by the first rule that fits. It's skipped if all its texts are empty, or if it's done and has the file's forms and texts, in any order. It's refused if it isn't to do, or if the sheet's lines alone would give it a problem. Otherwise it's taken.
+- A sheet's message whose texts are all empty is skipped, whatever its key. One that's done is skipped if it has the file's forms and texts, in any order. One that isn't to do is refused without being checked.
 - A sheet's messages are in the order of their first lines, both for refusals and at the end of the file. A taken message's lines are written together, as `key[few] = text`, where its first old line was, and its other old lines go.
 - Those lines end with CR LF if the file's first line does, and else LF. Everything else in the file stays as it was, except that an unended last line is ended. If nothing is taken, the file isn't written.
 - If the locale's file changes while `merge` is judging a sheet, it judges the sheet again, so two merges at once both count. Only another program's save in the instant before the file is replaced can be lost.
