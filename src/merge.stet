@@ -39,6 +39,14 @@ pub fn run(path: Path, source: Str, sheet_path: Path) -> u8 {
 
 // Its mistakes are listed like a catalog's.
 fn read_sheet(path: Path) -> Sheet {
+  claim never uses files except [io.read]
+  claim before io.read(from, _) { from == path }
+  claim if succeeds {
+    last io.read returned bytes
+      and locales.parse_sheet(bytes) returns sheet
+      and identical(result, sheet)
+  }
+
   contents = io.read(path)
   locales.parse_sheet(contents) catch e {
     fail BadCatalog {
