@@ -1,7 +1,8 @@
 # Notes
 
 ## Open questions
-- **Should `merge` fail on a file that can't be written, even when it takes nothing?** For now it doesn't, since it only finds that out by writing. A link is refused either way.
+- **Should `merge` take an untouched message whose carried-over texts are already right?** That happens when its only problem is an extra form, such as `[other]` in Polish. For now it's skipped like any untouched message, so that an unfilled sheet changes nothing (rule 11). It stays to do until I delete the extra line from the file, or change one of its texts in the sheet.
+- **Is it right that a text with a control character or a direction override isn't carried over?** Printing it would break rule 10, and altering it would break rule 13, so for now its line stays empty. A tab counts, as it does in `browse`. Direction marks, embeddings and isolates are carried over, since correct Arabic and Hebrew need them and they only order their own line.
 
 ## Rules that must always hold
 1. My language's plural rule gives every count, from 0 up, exactly one category.
@@ -16,6 +17,8 @@
 10. Nothing in a catalog or a worksheet can act on my terminal.
 11. A worksheet asks for exactly what my locale needs. Filled in correctly it's all taken, and unfilled it changes nothing.
 12. `merge` writes only messages that pass both checks, and never alters a done one. Even if it's interrupted, the file is wholly old or wholly new.
+13. A text on a line to fill is always the file's own text for that key and form.
+14. When a message is taken, each carried-over text that I left alone is in the file exactly as it was before.
 
 ## Other rules
 - French, Spanish, Italian, Portuguese and Catalan need `[many]`, which CLDR uses for whole millions. A `@plural` line can drop it.
@@ -43,10 +46,11 @@
 - Where `browse` shows a text, it leaves out direction marks, embeddings and isolates, and shows control characters and direction overrides as U+FFFD. In the line for a problem or a mistake, all of those are U+FFFD.
 - A key that the source lacks is neither waiting, to do nor done, so a worksheet leaves it out.
 - A worksheet has a block for each message to do, in the source's order: the source's texts and then the locale's, as `browse` shows them, the locale's problems, and a line to fill for each needed form, in the order of `:rules`. No line ends with an ASCII space, but a text keeps any other kind at its end.
+- A line to fill starts with the locale's text for that very form, character for character, even if it has a problem. It stays empty if the file lacks that form, has it more than once or has an empty text for it, or if the text has a character that `browse` replaces with U+FFFD.
 - A sheet's first line is `@worksheet LOCALE`, where LOCALE is all the rest of the line. So no sheet can name a locale that has a control character in its name, or a space at either end. The other lines are read like a locale's, but with no `@plural`, and all of their mistakes are listed.
-- A sheet's message whose texts are all empty is skipped, whatever its key. One that's done is skipped if it has the file's forms and texts, in any order. One that isn't to do is refused without being checked.
+- A sheet's message whose texts are all empty is skipped, whatever its key. One that's done is skipped if it has the file's forms and texts, in any order. One that's to do is skipped if it has just the forms and texts that `todo` would print for it now, in any order. Any other that isn't to do is refused without being checked.
 - A sheet's messages are in the order of their first lines, both for refusals and at the end of the file. A taken message's lines are written together, as `key[few] = text`, where its first old line was, and its other old lines go.
-- Those lines end with CR LF if the file's first line does, and else LF. Everything else in the file stays as it was, except that an unended last line is ended. If nothing is taken, the file isn't written.
+- Those lines end with CR LF if the file's first line does, and else LF. Everything else in the file stays as it was, except that an unended last line is ended. If nothing is taken, the file isn't written, and `merge` doesn't find out whether it could be. A link is refused either way.
 - If the locale's file changes while `merge` is judging a sheet, it judges the sheet again, so two merges at once both count. Only another program's save in the instant before the file is replaced can be lost.
 - Another locale that's a link to the merged file shows the new texts too. A hard link to it keeps the old ones.
 - `merge` prints its results after it has saved the file. If it then can't print, or the disk fails just as the save ends, it exits with 2 although the file is new.
