@@ -5,6 +5,7 @@ import ./check { is_valid }
 import ./locales { Form }
 import ./plural { Category, Rule }
 import ./report
+import ./visibility { is_embedding_or_isolate }
 
 // The last line tells the translator that the message is valid.
 pub spec fn calls_valid(shown: [u8]) -> Bool { shown.ends_with("\nValid in every locale.\n") }
@@ -82,11 +83,7 @@ pub fn needed_forms(rule: Rule) -> Text {
   Category.all.filter_map(category => "{category.name} ({try rule.example(category)})").join(", ")
 }
 
-// Translators put these around a placeholder on purpose, and the table would mark them as damage.
-fn is_embedding_or_isolate(c: Char) -> Bool {
-  c is '\u{202a}'..='\u{202c}' | '\u{2066}'..='\u{2069}'
-}
-
+// The table would mark embeddings and isolates as damage.
 fn readable(text: Str) -> Text {
   Text.from_chars(text.char_list().filter(c => not is_embedding_or_isolate(c)))
 }

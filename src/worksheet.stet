@@ -1,9 +1,8 @@
 // Writes the sheet that a translator fills in.
 import ./check { Problem }
-import ./form_check { can_produce }
 import ./locales
-import ./plural { Category }
 import ./report
+import ./to_fill
 import ./translations { Translation }
 import ./views
 
@@ -41,8 +40,8 @@ fn block(translation: Translation, key: Str) -> Text {
     lines.add("# " + report.problem_lines(key, [Problem { locale: locale.name, fault }]))
   }
 
-  for category in forms_to_fill(translation, key) {
-    lines.add("{locales.label_of(key, category)} =\n")
+  for line in to_fill.lines(translation, key) {
+    lines.add("{locales.label_of(key, line.category)} =\n")
   }
 
   lines
@@ -52,21 +51,4 @@ fn texts(locale: locales.Locale, key: Str) -> Text {
   locale.forms(key)
     .map(form => report.line("# {locale.name} {views.form_cell(form)}".trim_end()))
     .join("")
-}
-
-// A plain text has no category.
-fn forms_to_fill(translation: Translation, key: Str) -> List<Category?> {
-  claim result.all_distinct(category => category)
-  claim if form_check.is_plural(translation.source.forms(key)) {
-    not result.has(none) and every category: Category {
-      result.has(category) == can_produce(translation.locale.rule, category)
-    }
-  } else {
-    result == [none]
-  }
-
-  if not form_check.is_plural(translation.source.forms(key)) { return [none] }
-
-  needed = Category.all.filter(category => translation.locale.rule.example(category) is not none)
-  needed.map(category => some(category))
 }
