@@ -549,6 +549,106 @@ test "merge takes what's correct, says why it refuses the rest, and can be run a
   })
 }
 
+test "merge skips what's untouched, and refuses what's changed but still wrong" with scenarios {
+  original = """
+    files[one] = \{n:int} file
+    files[other] = \{n:int} files
+    days[one] = \{n:int} day
+    days[other] = \{n:int} days
+    cats[one] = \{n:int} cat
+    cats[other] = \{n:int} cats
+    dogs[one] = \{n:int} dog
+    dogs[other] = \{n:int} dogs
+    save = Save \{name:text}
+    open = Open \{name:text}
+
+    """
+  polish = """
+    files[one] = \{n:int}  plik
+    files[few] = \{n:int} pliki
+    days[one] = \{n:int} dzień
+    cats[one] = \{n:int} kot
+    dogs[one] = \{n:int} pies
+    dogs[few] = \{n:int} psy
+    save = Zapisz \{name:date}
+    open = Otwórz
+
+    """
+  sheet = """
+    @worksheet pl
+    files[one] = \{n:int}  plik
+    files[few] = \{n:int} pliki
+    files[many] = \{n:int} plików
+    days[many] =
+    days[few]=
+    days[one]=\{n:int} dzień
+    cats[one] = \{n:int} kot
+    cats[few] = \{n:int} koty
+    cats[many] =
+    dogs[one] = \{n:int} pies
+    dogs[few] = \{n:int} psy
+    save = Zapisz \{name:int}
+    open = Otwórz
+
+    """
+  with_files([("en.messages", original), ("pl.messages", polish)], () => {
+    write_file("w.txt", sheet)
+    expect run_command("merge c w.txt") == CommandResult {
+      exit_code: 1,
+      stdout: """
+        w.txt:10: cats: the text is empty
+        w.txt:10: cats: missing placeholder \{n:int}
+        w.txt:11: dogs: missing form [many], needed for a count of 0
+        w.txt:13: save: wrong type in \{name:int}, as the source has \{name:text}
+        pl: 1 taken, 3 refused, 2 skipped.
+
+        """,
+    }
+
+    expect run_command("browse c", input: "files\n") == CommandResult {
+      stdout: """
+        files
+          en  [one] \{n:int} file
+          en  [other] \{n:int} files
+          pl  [one] \{n:int}  plik
+          pl  [few] \{n:int} pliki
+          pl  [many] \{n:int} plików
+        Valid in every locale.
+
+        """,
+    }
+  })
+}
+
+test "merge tells what's untouched with another source too" with scenarios {
+  german = """
+    a = Speichere \{name:text}
+    b = Öffne \{name:text}
+    c = Schließe \{name:text}
+    d = Lösche \{name:text}
+
+    """
+  french = """
+    a = Sauver \{name:int}
+    b = Ouvrir \{name:text}
+    c = Fermer
+    d = Supprimer
+
+    """
+  with_files([("de.messages", german), ("fr.messages", french)], () => {
+    write_file("w.txt", "@worksheet fr\na = Enregistrer\nb = Ouvrir\nc = Fermer\nd =\n")
+    expect run_command("--source de merge c w.txt") == CommandResult {
+      exit_code: 1,
+      stdout: """
+        w.txt:2: a: missing placeholder \{name:text}
+        w.txt:3: b: already done, with other texts
+        fr: 0 taken, 2 refused, 2 skipped.
+
+        """,
+    }
+  })
+}
+
 test "nothing is taken from a sheet that can't be read or understood" with scenarios {
   with_files([("en.messages", "a = A\nb = B\n"), ("ja.messages", "")], () => {
     expect run_command("merge c w.txt")

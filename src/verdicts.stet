@@ -1,6 +1,7 @@
 // Decides what becomes of each message in a sheet.
 import ./check { Fault }
 import ./locales { Form, Sheet }
+import ./to_fill
 import ./translations { Translation }
 import ./visibility { is_legible }
 
@@ -39,6 +40,7 @@ fn judge(translation: Translation, key: Str, forms: [Form]) -> Verdict {
     :waiting => :refused(:waiting)
     :done if has_same_texts(translation.locale.forms(key), forms) => :skipped
     :done => :refused(:already_done)
+    :to_do if is_untouched(to_fill.lines(translation, key), forms) => :skipped
     :to_do => {
       faults = translation.faults(key, forms)
       if faults.is_empty() { :taken } else { :refused(:faulty(faults)) }
@@ -51,5 +53,13 @@ fn has_same_texts(done: [Form], forms: [Form]) -> Bool {
   done.size == forms.size
     and done.all(
       kept => forms.any(form => form.category == kept.category and form.text == kept.text)
+    )
+}
+
+// The same for a message that's to do. A worksheet repeats no form either.
+fn is_untouched(printed: [to_fill.Line], forms: [Form]) -> Bool {
+  printed.size == forms.size
+    and printed.all(
+      line => forms.any(form => form.category == line.category and form.text == line.text)
     )
 }

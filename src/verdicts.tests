@@ -34,6 +34,41 @@ test "a message that's done is skipped only if it has the file's forms and texts
   expect results(file, lines) == ["w.txt:2: files: already done, with other texts", one_refused]
 }
 
+test "a message that's to do is skipped only if it has what todo would print" {
+  (one, few, many) = (`files[one] = {n:int} plik`, "files[few] =", "files[many] =")
+  expect results(polish_file, "{many}\n{one}\n{few}") == [one_skipped]
+
+  lines = each(
+    "{one}\n{few}",
+    "{one}\n{few}\n{few}",
+    "{one}\n{few}\n{many}\n{one}",
+    "{one}\n{few}\n{many}\nfiles[other] =",
+    "{one}\u{200e}\n{few}\n{many}",
+    "{one}\n{few}\n{many} \u{200e}",
+    "files[one] =\nfiles[few] = \{n:int} plik\n{many}",
+    "{one}\nfiles[other] = \{n:int} pliki",
+  )
+  expect results(polish_file, lines).last() == one_refused
+}
+
+test "an untouched message is refused once the file has another text for it" {
+  expect results("save = Zapisz", "save = Zapisz") == [one_skipped]
+  expect results("save = Zachowaj", "save = Zapisz")
+    == ["w.txt:2: save: missing placeholder \{name:text}", one_refused]
+}
+
+test "a message whose only problem is an extra form isn't taken until it's changed" {
+  file = "close = Zamknij\nclose[one] = Zamknij"
+  expect results(file, "close = Zamknij") == [one_skipped]
+  expect results(file, "close = Zamknij!") == ["pl: 1 taken, 0 refused, 0 skipped."]
+}
+
+test "a text that wasn't carried over is untouched while its line is empty" {
+  file = "files[one] = \{n:int}\tplik\nfiles[few] = \{n:int} pliki"
+  expect results(file, "files[one] =\nfiles[few] = \{n:int} pliki\nfiles[many] =") == [one_skipped]
+  expect results(file, "{file}\nfiles[many] =").last() == one_refused
+}
+
 test "a message that isn't to do is refused at its first line, and isn't looked into" {
   expect results(polish_file, "days[one] =\nold = Stare\ndays[two] = \{") == [
     "w.txt:2: days: waiting for the source",
@@ -69,12 +104,21 @@ test "a worksheet is all skipped as it's printed, and all taken once it's filled
   expect unfilled.map(message => message.key) == to_do
   expect unfilled.all(message => message.verdict is :skipped)
 
-  // Any of the source's texts has the right placeholders.
+  // Any of the source's texts has the right placeholders. The file may have that very text.
+  addition = each("", " new")
   filled = printed.lines().map(line => {
-    if line.starts_with("#") or not line.ends_with("=") { return "{line}" }
-    "{line} {catalog.source().forms(line[..1])[0].text}"
+    if line.starts_with("#") or not line.contains("=") { return "{line}" }
+    "{line.cut('=').0}= {catalog.source().forms(line[..1])[0].text}{addition}"
   })
 
   judged = judge_all(translation, locales.parse_sheet(filled.join("\n")))
-  expect judged.size == to_do.size and judged.all(message => message.verdict is :taken)
+  expect judged.size == to_do.size
+  for message in judged {
+    present = translation.locale.forms(message.key)
+    is_as_printed = message.forms.all(form => {
+      present.filter(own => own.category == form.category).map(own => own.text) == [form.text]
+    })
+
+    expect message.verdict == if is_as_printed { :skipped } else { :taken }
+  }
 }
