@@ -432,7 +432,7 @@ test "todo prints a block for each message that the locale needs" with scenarios
         # pl.messages:2: files: missing form [few], needed for a count of 2
         # pl.messages:2: files: missing form [many], needed for a count of 0
         # pl.messages:4: files: extra form [other], which no count uses
-        files[one] =
+        files[one] = \{n:int} plik
         files[few] =
         files[many] =
 
@@ -447,6 +447,132 @@ test "todo prints a block for each message that the locale needs" with scenarios
 
         """,
     }
+  })
+}
+
+test "todo starts each line with the text that the locale has" with scenarios {
+  original = """
+    files[one] = \{n:int} file
+    files[other] = \{n:int} files
+    shared = \{who:text} shared an album on \{day:date}
+    help = Help
+
+    """
+  arabic = """
+    files[other] = \{n:int} ملف
+    files[zero] = \{n:int} ملف
+    files[one] = \{n:int} ملف
+    files[few] = \{n:int} ملفات
+    files[many] = \{n:int} ملفا
+    shared = شارك \{who:text} ألبوما في \{day:text}
+
+    """
+  with_files([("en.messages", original), ("ar.messages", arabic)], () => {
+    expect run_command("todo c ar") == CommandResult {
+      stdout: """
+        @worksheet ar
+        # 3 to do, 0 done, 0 waiting for the source
+        # Forms: zero (0), one (1), two (2), few (3), many (11), other (100)
+
+        # en [one] \{n:int} file
+        # en [other] \{n:int} files
+        # ar [other] \{n:int} ملف
+        # ar [zero] \{n:int} ملف
+        # ar [one] \{n:int} ملف
+        # ar [few] \{n:int} ملفات
+        # ar [many] \{n:int} ملفا
+        # ar.messages:1: files: missing form [two], needed for a count of 2
+        files[zero] = \{n:int} ملف
+        files[one] = \{n:int} ملف
+        files[two] =
+        files[few] = \{n:int} ملفات
+        files[many] = \{n:int} ملفا
+        files[other] = \{n:int} ملف
+
+        # en \{who:text} shared an album on \{day:date}
+        # ar شارك \{who:text} ألبوما في \{day:text}
+        # ar.messages:6: shared: wrong type in \{day:text}, as the source has \{day:date}
+        shared = شارك \{who:text} ألبوما في \{day:text}
+
+        # en Help
+        # ar.messages: help: not translated
+        help =
+
+        """,
+    }
+  })
+}
+
+test "only a form's one text is carried over, and the untouched sheet is skipped" with scenarios {
+  original = """
+    days[one] = \{n:int} day
+    days[other] = \{n:int} days
+    cats[one] = \{n:int} cat
+    cats[other] = \{n:int} cats
+    title = Title
+    sum = Sum: \{x:int}
+
+    """
+  polish = """
+    days[one] = \{n:int} dzień\r
+    days[one] = \{n:int} doba\r
+    days[few]=\{n:int} dni\r
+    days[other] = \{n:int} dnia\r
+    cats = \{n:int} kot\r
+    cats[few] =\r
+    title[one] = Tytuł\r
+    sum =   Suma  \{\{x}} = \{x  # \\n  \r
+
+    """
+  sheet = """
+    @worksheet pl
+    # 4 to do, 0 done, 0 waiting for the source
+    # Forms: one (1), few (2), many (0)
+
+    # en [one] \{n:int} day
+    # en [other] \{n:int} days
+    # pl [one] \{n:int} dzień
+    # pl [one] \{n:int} doba
+    # pl [few] \{n:int} dni
+    # pl [other] \{n:int} dnia
+    # pl.messages:1: days: missing form [many], needed for a count of 0
+    # pl.messages:2: days: already written on an earlier line
+    # pl.messages:4: days: extra form [other], which no count uses
+    days[one] =
+    days[few] = \{n:int} dni
+    days[many] =
+
+    # en [one] \{n:int} cat
+    # en [other] \{n:int} cats
+    # pl \{n:int} kot
+    # pl [few]
+    # pl.messages:5: cats: missing form [one], needed for a count of 1
+    # pl.messages:5: cats: missing form [many], needed for a count of 0
+    # pl.messages:5: cats: extra plain text, as the source is plural
+    # pl.messages:6: cats: the text is empty
+    # pl.messages:6: cats: missing placeholder \{n:int}
+    cats[one] =
+    cats[few] =
+    cats[many] =
+
+    # en Title
+    # pl [one] Tytuł
+    # pl.messages:7: title: extra form [one], as the source isn't plural
+    title =
+
+    # en Sum: \{x:int}
+    # pl Suma  \{\{x}} = \{x  # \\n
+    # pl.messages:8: sum: a \{ isn't closed; write \{\{ for a brace
+    sum = Suma  \{\{x}} = \{x  # \\n
+
+    """
+  with_files([("en.messages", original), ("pl.messages", polish)], () => {
+    expect run_command("todo c pl") == CommandResult { stdout: sheet }
+
+    write_file("w.txt", sheet)
+    expect run_command("merge c w.txt")
+      == CommandResult { stdout: "pl: 0 taken, 0 refused, 4 skipped.\n" }
+    expect read_file("c/pl.messages") == polish
   })
 }
 

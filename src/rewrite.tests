@@ -1,5 +1,7 @@
-import ./samples { Entry, catalog_of, lines_of }
+import ./plural { Category }
+import ./samples { Entry, Wording, catalog_of, lines_of, polish_of }
 import ./translations
+import ./worksheet
 
 const english = "a = A\nb = B\nn[one] = N\nn[other] = Ns"
 
@@ -68,4 +70,35 @@ test "a file is rewritten as the model does it" (file: List<Entry>, sheet: List<
 
   expect with_taken(contents, locales.parse("de", contents), judged).utf8_lossy()
     == mark + model(old_lines, new_lines, ending).join("")
+}
+
+test "a carried-over text that's left alone is in the merged file exactly as it was" (
+  wording: Wording,
+  others: List<Entry>,
+) {
+  file = "d[few] =  {wording.text} \r\n" + polish_of(others)
+  original = ["a", "b", "d"].map(key => "{key}[one] = \{n:int}\n{key}[other] = \{n:int}\n")
+  catalog = catalog_of([("en", original.join("")), ("pl", file)])
+  polish = translations.find(catalog, "pl")
+  printed = worksheet.write(polish)
+  expect not printed.contains("\u{1b}")
+
+  filled = printed.replace("] =\n", "] = \{n:int} new\n")
+  judged = verdicts.judge_all(polish, locales.parse_sheet(filled))
+  after = locales.parse("pl", with_taken(file, polish.locale, judged))
+  for key, forms in locales.parse_sheet(printed).messages {
+    for form in forms.filter(form => form.text != "") {
+      expect texts_of(polish.locale, key, form.category) == [form.text]
+      expect texts_of(after, key, form.category) == [form.text]
+    }
+  }
+
+  if wording is :counted | :reworded {
+    expect texts_of(after, "d", :few) == [wording.text]
+    expect texts_of(after, "d", :many) == [`{n:int} new`]
+  }
+}
+
+fn texts_of(locale: Locale, key: Str, category: Category?) -> List<Text> {
+  locale.forms(key).filter(form => form.category == category).map(form => form.text)
 }

@@ -47,6 +47,7 @@ pub table Wording | text: Str {
   reworded        | "\u{200f}# = \u{2068}\{n:int}\u{2069}\u{a0}"
   bare            | "x"
   malformed       | `{n}`
+  escaping        | "\{n:int}\u{1b}[2J"
   empty           | ""
   invisible       | "\u{200e}"
 }

@@ -40,11 +40,14 @@ fn block(translation: Translation, key: Str) -> Text {
     lines.add("# " + report.problem_lines(key, [Problem { locale: locale.name, fault }]))
   }
 
-  for line in to_fill.lines(translation, key) {
-    lines.add("{locales.label_of(key, line.category)} =\n")
-  }
-
+  for line in to_fill.lines(translation, key) { lines.add(entry(key, line)) }
   lines
+}
+
+// Unlike a comment's, this text goes back into the file, so it's printed just as it is.
+fn entry(key: Str, line: to_fill.Line) -> Text {
+  label = locales.label_of(key, line.category)
+  if line.text.is_empty() { "{label} =\n" } else { "{label} = {line.text}\n" }
 }
 
 fn texts(locale: locales.Locale, key: Str) -> Text {

@@ -14,6 +14,12 @@ test "the lines to fill follow the source and the rule, and not what the locale 
   expect lines.filter(line => line.ends_with("=")) == ["a[two] =", "a[many] =", "a[other] =", "b ="]
 }
 
+test "a line to fill has the file's own text, or none if that could act on the terminal" {
+  kept = "\u{200f}\u{2068}x\u{2069}\u{a0}"
+  lines = lines_for("pl", "a[one] = A\na[other] = As", "a[one] = {kept}\na[few] = x\u{1b}[2J")
+  expect lines.last_items(4) == ["a[one] = {kept}", "a[few] =", "a[many] =", ""]
+}
+
 test "no line ends with a space, even one that a direction mark hid" {
   lines = lines_for("ja", "a[one] = A \u{200f}\na[other] = As \u{2069}", "a[other] = \u{200e}")
   expect lines[4..7] == ["# en [one] A", "# en [other] As", "# ja [other]"]

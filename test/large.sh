@@ -50,7 +50,7 @@ diff expected out
 printf 'welcome 4321\n1\n' | "$PROGRAM" browse app > out
 [ "$(grep -c '^  [a-z][a-z]  Welcome back to page 4321,' out)" = 12 ]
 
-# A locale's round trip: first the one message that it lacks a form of, and then all of them.
+# A locale's round trip: first the one message that it lacks a form of.
 fill_in() {
   sed -e '/^screen.*title =$/s/$/ {user:text}/' -e '/^screen.*] =$/s/$/ {n:int}/' > sheet
 }
@@ -58,6 +58,16 @@ fill_in() {
 "$PROGRAM" todo app ar | fill_in
 [ "$("$PROGRAM" merge app sheet)" = 'ar: 1 taken, 0 refused, 0 skipped.' ]
 
+# Every plural message lacks a form, and its other five texts come back as they were.
+plant ar '/\[two\]/d'
+cp app/ar.messages before
+"$PROGRAM" todo app ar > untouched
+[ "$("$PROGRAM" merge app untouched)" = 'ar: 0 taken, 0 refused, 1,250 skipped.' ]
+fill_in < untouched
+[ "$("$PROGRAM" merge app sheet)" = 'ar: 1,250 taken, 0 refused, 0 skipped.' ]
+grep -vF '[two]' app/ar.messages | cmp - before
+
+# And then every message, from nothing.
 printf '\357\273\277# Arabic\r\n' > app/ar.messages
 chmod 640 app/ar.messages
 "$PROGRAM" todo app ar | fill_in
