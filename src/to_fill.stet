@@ -8,7 +8,38 @@ import ./visibility { acts_on_terminal, is_legible }
 // A plain text has no category.
 pub data Line { category: Category?, text: Text }
 
+// The form is the only one of its kind, and its text isn't empty and is safe to print.
+spec fn can_carry(form: Form, present: [Form]) -> Bool {
+  present.count(other => other.category == form.category) == 1
+    and is_legible(form.text)
+    and not acts_on_terminal(form.text)
+}
+
+spec fn starts_right(line: Line, present: [Form]) -> Bool {
+  if line.text.is_empty() {
+    every form in present {
+      form.category != line.category or not can_carry(form, present)
+    }
+  } else {
+    any form in present {
+      form.category == line.category and form.text == line.text and can_carry(form, present)
+    }
+  }
+}
+
 pub fn lines(translation: Translation, key: Str) -> List<Line> {
+  claim result.map(line => line.category) == forms_to_fill(translation, key)
+  claim every line in result { starts_right(line, translation.locale.forms(key)) }
+
+  // Whatever is carried over, it's never a choice between texts, or harmful to print.
+  claim every line in result {
+    line.text.is_empty() or every form in translation.locale.forms(key) {
+      if form.category == line.category { form.text == line.text }
+    }
+  }
+
+  claim every line in result { not acts_on_terminal(line.text) }
+
   present = translation.locale.forms(key)
   forms_to_fill(translation, key)
     .map(category => Line { category, text: carried_over(present, category) })
@@ -32,6 +63,8 @@ fn forms_to_fill(translation: Translation, key: Str) -> List<Category?> {
 
 // A text that can't be printed as it is stays behind, since an altered one could be merged back.
 fn carried_over(present: [Form], category: Category?) -> Text {
+  claim starts_right(Line { category, text: result }, present)
+
   [only] = present.filter(form => form.category == category) else return ""
   if is_legible(only.text) and not acts_on_terminal(only.text) { only.text } else { "" }
 }

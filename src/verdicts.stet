@@ -11,8 +11,18 @@ pub type Refusal = already_done | waiting | not_in_source | faulty(List<Fault>)
 // A message as the sheet has it.
 pub data Judged { key: Text, forms: List<Form>, verdict: Verdict }
 
+// The sheet has each line that `todo` would print, in any order, and no more lines than that.
+spec fn is_as_printed(translation: Translation, key: Str, forms: [Form]) -> Bool {
+  printed = to_fill.lines(translation, key)
+  forms.size == printed.size and every line in printed {
+    any form in forms { form.category == line.category and form.text == line.text }
+  }
+}
+
 spec fn deserves(translation: Translation, key: Str, forms: [Form]) -> Bool {
-  translation.needs(key) and translation.accepts(key, forms)
+  translation.needs(key)
+    and translation.accepts(key, forms)
+    and not is_as_printed(translation, key, forms)
 }
 
 spec fn is_unfilled(forms: [Form]) -> Bool {
@@ -27,12 +37,22 @@ pub fn judge_all(translation: Translation, sheet: Sheet) -> List<Judged> {
       and if is_unfilled(message.forms) { message.verdict is :skipped }
   }
 
+  claim every message in result {
+    if translation.needs(message.key) {
+      (message.verdict is :skipped)
+        == (is_unfilled(message.forms) or is_as_printed(translation, message.key, message.forms))
+    }
+  }
+
   sheet.messages.map((key, forms) => Judged { key, forms, verdict: judge(translation, key, forms) })
 }
 
 fn judge(translation: Translation, key: Str, forms: [Form]) -> Verdict {
   claim (result is :taken) == deserves(translation, key, forms)
   claim if is_unfilled(forms) { result is :skipped }
+  claim if translation.needs(key) {
+    (result is :skipped) == (is_unfilled(forms) or is_as_printed(translation, key, forms))
+  }
 
   if not forms.any(form => is_legible(form.text)) { return :skipped }
 

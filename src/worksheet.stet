@@ -34,6 +34,10 @@ fn blocks(translation: Translation, keys: [Text]) -> Text {
 }
 
 fn block(translation: Translation, key: Str) -> Text {
+  claim result.bytes.ends_with(
+    to_fill.lines(translation, key).flat_map(line => entry(key, line).bytes)
+  )
+
   locale = translation.locale
   var lines = "\n" + texts(translation.source, key) + texts(locale, key)
   for fault in translation.faults(key, locale.forms(key)) {
@@ -46,6 +50,11 @@ fn block(translation: Translation, key: Str) -> Text {
 
 // Unlike a comment's, this text goes back into the file, so it's printed just as it is.
 fn entry(key: Str, line: to_fill.Line) -> Text {
+  claim result.bytes
+    == locales.label_of(key, line.category).bytes
+      + (if line.text.is_empty() { " =".bytes } else { " = ".bytes + line.text.bytes })
+      + "\n".bytes
+
   label = locales.label_of(key, line.category)
   if line.text.is_empty() { "{label} =\n" } else { "{label} = {line.text}\n" }
 }
