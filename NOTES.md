@@ -46,7 +46,7 @@
 - Where `browse` shows a text, it leaves out direction marks, embeddings and isolates, and shows control characters and direction overrides as U+FFFD. In the line for a problem or a mistake, all of those are U+FFFD.
 - A key that the source lacks is neither waiting, to do nor done, so a worksheet leaves it out.
 - A worksheet has a block for each message to do, in the source's order: the source's texts and then the locale's, as `browse` shows them, the locale's problems, and a line to fill for each needed form, in the order of `:rules`. No line ends with an ASCII space, but a text keeps any other kind at its end.
-- A line to fill starts with the locale's text for that very form, character for character, even if it has a problem. It stays empty if the file lacks that form, has it more than once or has an empty text for it, or if the text has a character that `browse` replaces with U+FFFD.
+- Unlike a comment, a line to fill keeps its text's direction marks, embeddings and isolates. It stays empty if the text has any character that `browse` replaces with U+FFFD, but the message's other lines still get theirs.
 - A sheet's first line is `@worksheet LOCALE`, where LOCALE is all the rest of the line. So no sheet can name a locale that has a control character in its name, or a space at either end. The other lines are read like a locale's, but with no `@plural`, and all of their mistakes are listed.
 - A sheet's message whose texts are all empty is skipped, whatever its key. One that's done is skipped if it has the file's forms and texts, in any order. One that's to do is skipped if it has just the forms and texts that `todo` would print for it now, in any order. Any other that isn't to do is refused without being checked.
 - A sheet's messages are in the order of their first lines, both for refusals and at the end of the file. A taken message's lines are written together, as `key[few] = text`, where its first old line was, and its other old lines go.
