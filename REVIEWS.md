@@ -45,3 +45,46 @@ Each of these was seen, and follows a ticket, README.md or NOTES.md. The worst i
 6. **A translation of an old source text is taken.** If `b = Delete` becomes `b = Do not delete` after the sheet is printed, `b = Löschen` is taken, and is then valid.
 7. **Some broken translations pass `check`,** as README.md warns: one with a stray `%s` or `{{x}}`, and any in a file named `de.message`.
 8. **`de.UTF-8.messages` is refused** for having no plural rule, although `de_DE.UTF-8` and `de@euro` work, and NOTES.md says that POSIX names do. The refusal is plain, and a `@plural` line gets past it.
+
+## 2027-01-07, at 455942a
+A second review, which looked where the one above didn't. Two bugs were found. One loses texts, but only if another program is still writing the file, and the other only garbles the screen. No code has changed since that review, so its bug is still open.
+
+### What was tried
+- 205,000 real translations in 113 locales, from gettext catalogs, through `todo` and `merge`. Every untouched sheet was skipped, and every merged file was right to the byte. 251 of the texts weren't carried over, 245 of them for a tab (case 4 above).
+- 7,344 real source texts, each searched for in full, under made-up keys. Case and accents in a dozen scripts, and keys that look like numbers or commands.
+- 3,000 catalogs and sheets, damaged at random, through all four commands. Nothing panicked or printed an escape, and merging a sheet again took nothing.
+- Changes during `browse`: a file or the folder deleted and put back, the folder or its parent swapped, and a link to it pointed elsewhere. Each answer came from the new files.
+- The prompt on a terminal: completing Cyrillic and Japanese keys, 5,000 completions, a paste of several lines, Ctrl-Z, `TERM=dumb`, and redirected output.
+- Merges with a limit on file size, closed output, a lock held by `flock`, and names that aren't UTF-8. The file kept its mode, owner and extended attributes. It all ran as root, so a file that can't be written wasn't tried.
+- 100 Spanish locales took 1 second to check, and a `@plural` rule with 1,000 numbers took 1 more.
+
+### Bug 1: a merge loses what another program is still saving
+`c/en.messages` has `a = Save`, `b = Open` and `c = Close`, and `w.txt` has `@worksheet de` and `c = Schließen`. Merge while a slow download or export is writing the locale's file:
+
+    { echo 'a = Speichern'; sleep 5; echo 'b = Öffnen'; } > c/de.messages &
+    sleep 1; msgcheck merge c w.txt; wait
+
+**The right answer:** the file ends up with `b = Öffnen`, whether the merge waits or is refused. NOTES.md says that only a save "in the instant before the file is replaced" can be lost, and this text was written four seconds after that.
+
+**What it did:** it printed `de: 1 taken, 0 refused, 0 skipped.`, and the writer succeeded too. The file has `a` and `c`, and `b` is gone, in 5 runs out of 5. If the writer hasn't written anything yet, the whole translation is lost, and the file has only `c`. Nothing warns of it, though a later `check` lists the lost messages as not translated.
+
+### Bug 2: `browse` garbles its answers when its output is piped
+On a terminal, keep a log of a session with `msgcheck browse demo | tee log`, and type `photo.delete`.
+
+**The right answer:** each line starts at the left, as it does without `tee`. SPEC.md asks for a program that prints whole lines.
+
+**What it did:** in 23 tries out of 30, each line started where the one before had ended, and wrapped in the middle of a word. The log itself was right.
+
+    > photo.delete
+    photo.delete
+                  en  Delete this photo?
+                                          de  Dieses Foto löschen?
+
+### For the owner to decide
+Each of these was seen, and nothing rules it out. The worst is first.
+1. **A sheet from another project is taken.** A sheet names only its locale. One printed for `title = Invoices` and filled in with `Rechnungen` was merged into a catalog with `title = Photo Album`, and was then valid.
+2. **A sheet forgets its `--source`.** With `a = Hallo {n:text}` in `de` and `a = Hello` in `en`, print a sheet for `fr` with `--source de`. Then `a = Bonjour` is refused with that flag, but taken if it's left off.
+3. **Typing a message's whole source text may not find it.** Take `photo.error = Could not set the file`, and ten messages such as `settings.copy = Could not copy the file`. A search for `Could not set the file` lists just those ten, and says to search for more words, although the text has no more. This hid 7 of the 7,344 real texts, 4 of them single letters.
+4. **Taking a message deletes its extra forms without saying so.** A German `f[zero] = keine Dateien {n:int}` went when the missing `[other]` was filled in. The sheet's comments do call it extra.
+5. **A locale that vanishes makes a broken message valid.** Delete `de.messages` during `browse`, and a message that had a problem there is next shown as "Valid in every locale." The greeting, which names the locales, isn't shown again.
+6. **A sheet can put control characters in the catalog.** A text with an escape, a direction override and NUL bytes was taken, and is valid. This program shows them safely, but whatever uses the catalog gets them as they are.
