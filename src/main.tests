@@ -888,3 +888,107 @@ test "a message that's finished in an editor during a merge is kept" with scenar
     expect outcomes == [(1, "a = Hand\nb = Eins\n"), lost, (0, "a = Hand")]
   })
 }
+
+test "a sheet that's left as printed doesn't undo a later correction" with scenarios {
+  polish = """
+    files[one] = \{n:int} plk
+    files[few] = \{n:int} pliki
+    files[many] = \{n:int} plików
+    files[other] = \{n:int} pliku
+
+    """
+  with_files([("en.messages", english), ("pl.messages", polish)], () => {
+    write_file("w.txt", run_command("todo c pl").stdout)
+    mended = polish.replace("plk", "plik")
+    write_file("c/pl.messages", mended)
+    expect run_command("merge c w.txt").stdout.contains("pl: 0 taken")
+    expect read_file("c/pl.messages") == mended
+  })
+}
+
+test "merge refuses each message whose texts have changed since the sheet was printed"
+    with scenarios {
+  original = """
+    f[one] = \{n:int} file
+    f[other] = \{n:int} files
+    b = Do not delete
+    save = Save \{name:text}
+    open = Open \{name:text} now
+    help = Get help
+    quit = Quit
+    new = New
+
+    """
+  plural = "# Polski\nf[one] = \{n:int} plik\nf[few] = \{n:int} pliki\n"
+  sheet = """
+    @worksheet pl
+    # 6 to do, 0 done, 0 waiting for the source
+    # Forms: one (1), few (2), many (0)
+
+    # en [one] \{n:int} file
+    # en [other] \{n:int} files
+    # pl [one] \{n:int} plk
+    # pl [few] \{n:int} pliki
+    # pl.messages:1: f: missing form [many], needed for a count of 0
+    f[one] = \{n:int} plk
+    f[few] = \{n:int} pliki
+    f[many] = \{n:int} plików
+
+    # en Delete
+    # pl.messages: b: not translated
+    b = Usuń
+
+    # en Save \{name:text}
+    # pl Zapisz \{name:date}
+    # pl.messages:3: save: wrong type in \{name:date}, as the source has \{name:text}
+    # pl checked twice
+    save = Zapisz \{name:text}
+
+    # en Open \{name:text}
+    # pl.messages: open: not translated
+    open = Otwórz
+
+    # en Help
+    # pl.messages: help: not translated
+    help =
+
+    # en Quit
+    # pl.messages: quit: not translated
+    quit = Zakończ
+    # added by hand
+    new = Nowy
+
+    """
+  with_files(
+    [("en.messages", original), ("pl.messages", plural + `save = Zapisz {name:date}`)],
+    () => {
+      write_file("w.txt", sheet)
+      expect run_command("merge c w.txt") == CommandResult {
+        exit_code: 1,
+        stdout: """
+          w.txt:10: f: changed since this sheet was printed
+          w.txt:16: b: changed since this sheet was printed
+          w.txt:26: open: changed since this sheet was printed
+          pl: 3 taken, 3 refused, 1 skipped.
+
+          """,
+      }
+
+      expect read_file("c/pl.messages")
+        == plural + "save = Zapisz \{name:text}\nquit = Zakończ\nnew = Nowy\n"
+    },
+  )
+}
+
+test "a sheet that was printed for another source is out of date" with scenarios {
+  files = [("en.messages", "a = Hello"), ("de.messages", `a = Hallo {n:text}`), ("fr.messages", "")]
+  with_files(files, () => {
+    write_file("w.txt", run_command("todo c fr --source de").stdout.replace("a =", "a = Bonjour"))
+    expect run_command("merge c w.txt") == CommandResult {
+      exit_code: 1,
+      stdout: "w.txt:7: a: changed since this sheet was printed\nfr: 0 taken, 1 refused, 0 skipped.\n",
+    }
+
+    expect read_file("c/fr.messages") == ""
+  })
+}
