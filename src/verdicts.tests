@@ -122,3 +122,58 @@ test "a worksheet is all skipped as it's printed, and all taken once it's filled
     expect message.verdict == if is_as_printed { :skipped } else { :taken }
   }
 }
+
+// What may happen to a file while its sheet is out with the translator.
+type Edit = reword(line: u8) | add(Entry)
+
+fn edited(file: Str, edits: [Edit]) -> Text {
+  var lines = file.split('\n').map(line => "{line}")
+  for change in edits.first_items(3) {
+    match change {
+      :reword(line) => {
+        edit chosen = lines[Int(line) % lines.size]
+        if chosen.contains("=") { chosen.add(" mended") }
+      }
+      :add(entry) => lines.push(polish_of([entry]))
+    }
+  }
+
+  lines.join("\n")
+}
+
+fn texts_in(locale: locales.Locale, key: Str) -> List<Text> {
+  locale.forms(key)
+    .filter(form => is_legible(form.text))
+    .map(form => "{locales.label_of(key, form.category)} = {form.text}")
+}
+
+test "an edit after printing is never merged over, and holds up no other message" (
+  english: List<Entry>,
+  polish: List<Entry>,
+  english_edits: List<Edit>,
+  polish_edits: List<Edit>,
+) {
+  original = "d[one] = \{n:int}\nd[other] = \{n:int}\n" + english_of(english)
+  translated = "d[one] = \{n:int}\n" + polish_of(polish)
+  printed_from = catalog_of([("en", original), ("pl", translated)])
+  merged_into =
+    catalog_of([("en", edited(original, english_edits)), ("pl", edited(translated, polish_edits))])
+  (then, now) = (translations.find(printed_from, "pl"), translations.find(merged_into, "pl"))
+
+  filling = each("", ` {n:int} new`)
+  sheet = locales.parse_sheet(worksheet.write(then).replace(" =\n", " ={filling}\n"))
+  at_once = judge_all(then, sheet)
+  for at, message in judge_all(now, sheet) {
+    key = message.key
+    if message.verdict is :taken {
+      expect texts_in(now.source, key).all(text => texts_in(then.source, key).has(text))
+      expect texts_in(now.locale, key).all(text => texts_in(then.locale, key).has(text))
+    }
+
+    is_unedited = now.source.forms(key).map(form => form.text)
+        == then.source.forms(key).map(form => form.text)
+      and now.locale.forms(key).map(form => form.text)
+        == then.locale.forms(key).map(form => form.text)
+    if is_unedited { expect message.verdict == at_once[at].verdict }
+  }
+}
