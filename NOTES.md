@@ -19,6 +19,7 @@
 12. `merge` writes only messages that pass both checks, and never alters a done one. Even if it's interrupted, the file is wholly old or wholly new.
 13. A text on a line to fill is always the file's own text for that key and form.
 14. When a message is taken, each carried-over text that I left alone is in the file exactly as it was before.
+15. A message that's out of date never changes the file.
 
 ## Other rules
 - French, Spanish, Italian, Portuguese and Catalan need `[many]`, which CLDR uses for whole millions. A `@plural` line can drop it.
@@ -49,6 +50,7 @@
 - Unlike a comment, a line to fill keeps its text's direction marks, embeddings and isolates. It stays empty if the text has any character that `browse` replaces with U+FFFD, but the message's other lines still get theirs.
 - A sheet's first line is `@worksheet LOCALE`, where LOCALE is all the rest of the line. So no sheet can name a locale that has a control character in its name, or a space at either end. The other lines are read like a locale's, but with no `@plural`, and all of their mistakes are listed.
 - A sheet's message whose texts are all empty is skipped, whatever its key. One that's done is skipped if it has the file's forms and texts, in any order. One that's to do is skipped if it has just the forms and texts that `todo` would print for it now, in any order. Any other that isn't to do is refused without being checked.
+- Only ASCII spaces around a sheet's comment are ignored, since a text keeps any other kind. A message that's typed straight under another's comments is out of date, as they don't show its texts.
 - A sheet's messages are in the order of their first lines, both for refusals and at the end of the file. A taken message's lines are written together, as `key[few] = text`, where its first old line was, and its other old lines go.
 - Those lines end with CR LF if the file's first line does, and else LF. Everything else in the file stays as it was, except that an unended last line is ended. If nothing is taken, the file isn't written, and `merge` doesn't find out whether it could be. A link is refused either way.
 - If the locale's file changes while `merge` is judging a sheet, it judges the sheet again, so two merges at once both count. Only another program's save in the instant before the file is replaced can be lost.

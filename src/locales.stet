@@ -107,12 +107,45 @@ pub fn parse(name: Str, contents: [u8]) -> Locale fails BadFile {
   fail BadFile { mistakes }
 }
 
-// A worksheet that has come back from the translator of this locale.
-pub data Sheet { locale: Text, messages: Map<Text, List<Form>> }
+// A worksheet that has come back from the translator of this locale. Each comment is kept under
+// its line's number, without the spaces around it.
+pub data Sheet { locale: Text, messages: Map<Text, List<Form>>, comments: Map<Int, Text> }
+
+// The comment is in the unbroken run of them just above the line.
+pub spec fn Sheet.has_above(self, line: Int, comment: Str) -> Bool {
+  any at, text in @comments {
+    text == comment and at < line and every between in at..line { @comments.has(between) }
+  }
+}
+
+pub fn Sheet.comments_above(self, line: Int) -> Set<Text> {
+  claim every comment: Text { result.has(comment) == @has_above(line, comment) }
+
+  var run = Set<Text>(), top = line
+  while @comments.get(top - 1) is some(comment) {
+    run.add(comment)
+    top -= 1
+  }
+
+  run
+}
+
+// Just the comments among the lines are kept, each as it's written.
+spec fn are_comments_of(comments: Map<Int, Text>, lines: [[u8]]) -> Bool {
+  (every at, bytes in lines {
+    if bytes.trim().starts_with("#") { comments.has(at + 1) }
+  })
+    and every line, comment in comments {
+      1 <= line <= lines.size
+        and comment.bytes == lines[line - 1].trim()
+        and comment.starts_with("#")
+    }
+}
 
 // A sheet is read like a locale's file, after a first line that names the locale.
 pub fn parse_sheet(contents: [u8]) -> Sheet fails BadFile {
   claim if succeeds { is_as_written(result.messages) }
+  claim if succeeds { are_comments_of(result.comments, lines_of(contents)) }
 
   // No line is passed over: each one is understood, and each entry is kept.
   claim if succeeds { Draft.add_line never failed }
@@ -123,6 +156,7 @@ pub fn parse_sheet(contents: [u8]) -> Sheet fails BadFile {
   }
 
   var locale = "", draft = Draft { is_sheet: true }, mistakes = List<Mistake>(), line = 0
+  var comments = Map<Int, Text>()
   spec lines = lines_of(contents)
   for bytes in (contents.strip_prefix("\u{feff}") else contents).split('\n') {
     invariant 0 <= line <= lines.size and _rest.remaining() == lines[line..]
@@ -130,16 +164,19 @@ pub fn parse_sheet(contents: [u8]) -> Sheet fails BadFile {
       if is_entry(lines[at]) { has_line(draft.messages, at + 1) }
     }
 
+    invariant not mistakes.is_empty() or are_comments_of(comments, lines[..line])
+
     line += 1
     {
       if line == 1 { locale = parse_heading(bytes) } else { draft.add_line(bytes, line) }
+      if bytes.trim().starts_with("#") { comments[line] = line_text(bytes) }
     } catch e {
       mistakes.push(Mistake { line, reason: e.reason })
     }
   }
 
   if not mistakes.is_empty() { fail BadFile { mistakes } }
-  Sheet { locale, messages: take draft.messages }
+  Sheet { locale, messages: take draft.messages, comments }
 }
 
 // A locale's name comes from a file's, so it may have spaces in it.

@@ -44,7 +44,7 @@ pub fn contents(catalog: Catalog) -> Text {
 pub fn mistakes(bad: BadCatalog) -> Text { bad.mistakes.map(mistake => line(mistake)).join("") }
 
 // Catalogs come from other people, so nothing in them may act on the terminal.
-fn safe(text: Str) -> Text { printf.replace_control_chars(text) }
+pub fn safe(text: Str) -> Text { printf.replace_control_chars(text) }
 
 pub fn line(text: Str) -> Text { safe(text) + "\n" }
 
@@ -93,6 +93,7 @@ fn describe_refusal(refusal: Refusal) -> List<(Int?, Text)> {
     :already_done => [(none, "already done, with other texts")]
     :waiting => [(none, "waiting for the source")]
     :not_in_source => [(none, "the source has no such message")]
+    :out_of_date => [(none, "changed since this sheet was printed")]
     :faulty(faults) => faults.map(fault => describe(fault))
   }
 }

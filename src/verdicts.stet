@@ -4,9 +4,10 @@ import ./locales { Form, Sheet }
 import ./to_fill
 import ./translations { Translation }
 import ./visibility { is_legible }
+import ./worksheet
 
 pub type Verdict = skipped | refused(Refusal) | taken
-pub type Refusal = already_done | waiting | not_in_source | faulty(List<Fault>)
+pub type Refusal = already_done | waiting | not_in_source | out_of_date | faulty(List<Fault>)
 
 // A message as the sheet has it.
 pub data Judged { key: Text, forms: List<Form>, verdict: Verdict }
@@ -19,9 +20,22 @@ spec fn is_as_printed(translation: Translation, key: Str, forms: [Form]) -> Bool
   }
 }
 
-spec fn deserves(translation: Translation, key: Str, forms: [Form]) -> Bool {
+// The comments above the message came from `todo`, but don't show every text that it has now.
+spec fn is_out_of_date(translation: Translation, sheet: Sheet, key: Str, forms: [Form]) -> Bool {
+  forms.first() is some(first)
+    and (any _, comment in sheet.comments {
+      sheet.has_above(first.line, comment)
+        and comment.starts_with(worksheet.problem_start(translation))
+    })
+    and any comment in worksheet.text_comments(translation, key) {
+      not sheet.has_above(first.line, comment)
+    }
+}
+
+spec fn deserves(translation: Translation, sheet: Sheet, key: Str, forms: [Form]) -> Bool {
   translation.needs(key)
     and translation.accepts(key, forms)
+    and not is_out_of_date(translation, sheet, key, forms)
     and not is_as_printed(translation, key, forms)
 }
 
@@ -33,7 +47,7 @@ pub fn judge_all(translation: Translation, sheet: Sheet) -> List<Judged> {
   claim result.map(message => message.key) == sheet.messages.keys()
   claim every message in result {
     sheet.messages.get(message.key) == message.forms
-      and (message.verdict is :taken) == deserves(translation, message.key, message.forms)
+      and (message.verdict is :taken) == deserves(translation, sheet, message.key, message.forms)
       and if is_unfilled(message.forms) { message.verdict is :skipped }
   }
 
@@ -44,15 +58,31 @@ pub fn judge_all(translation: Translation, sheet: Sheet) -> List<Judged> {
     }
   }
 
-  sheet.messages.map((key, forms) => Judged { key, forms, verdict: judge(translation, key, forms) })
+  claim every message in result {
+    (message.verdict is :refused(:out_of_date))
+      == (translation.needs(message.key)
+        and message.verdict is not :skipped
+        and is_out_of_date(translation, sheet, message.key, message.forms))
+  }
+
+  sheet.messages.map((key, forms) => Judged {
+    key,
+    forms,
+    verdict: judge(translation, sheet, key, forms),
+  })
 }
 
-fn judge(translation: Translation, key: Str, forms: [Form]) -> Verdict {
-  claim (result is :taken) == deserves(translation, key, forms)
+fn judge(translation: Translation, sheet: Sheet, key: Str, forms: [Form]) -> Verdict {
+  claim (result is :taken) == deserves(translation, sheet, key, forms)
   claim if is_unfilled(forms) { result is :skipped }
   claim if translation.needs(key) {
     (result is :skipped) == (is_unfilled(forms) or is_as_printed(translation, key, forms))
   }
+
+  claim (result is :refused(:out_of_date))
+    == (translation.needs(key)
+      and result is not :skipped
+      and is_out_of_date(translation, sheet, key, forms))
 
   if not forms.any(form => is_legible(form.text)) { return :skipped }
 
@@ -61,11 +91,20 @@ fn judge(translation: Translation, key: Str, forms: [Form]) -> Verdict {
     :done if has_same_texts(translation.locale.forms(key), forms) => :skipped
     :done => :refused(:already_done)
     :to_do if is_untouched(to_fill.lines(translation, key), forms) => :skipped
+    :to_do if has_changed(translation, key, sheet.comments_above(forms[0].line)) =>
+      :refused(:out_of_date)
     :to_do => {
       faults = translation.faults(key, forms)
       if faults.is_empty() { :taken } else { :refused(:faulty(faults)) }
     }
   }
+}
+
+// Without a problem among the comments, the message was typed by hand and there's no telling.
+fn has_changed(translation: Translation, key: Str, comments: Set<Text>) -> Bool {
+  start = worksheet.problem_start(translation)
+  comments.any(comment => comment.starts_with(start))
+    and not worksheet.text_comments(translation, key).all(comment => comments.has(comment))
 }
 
 // The order doesn't matter. A message that's done repeats no form, so the sizes settle the rest.

@@ -9,6 +9,7 @@ fn results(translated: Str, lines: Str) -> List<Text> {
   report.merge_results("w.txt", "pl", judged).lines().map(line => "{line}")
 }
 
+const one_taken = "pl: 1 taken, 0 refused, 0 skipped."
 const one_skipped = "pl: 0 taken, 0 refused, 1 skipped."
 const one_refused = "pl: 0 taken, 1 refused, 0 skipped."
 
@@ -67,6 +68,59 @@ test "a text that wasn't carried over is untouched while its line is empty" {
   file = "files[one] = \{n:int}\tplik\nfiles[few] = \{n:int} pliki"
   expect results(file, "files[one] =\nfiles[few] = \{n:int} pliki\nfiles[many] =") == [one_skipped]
   expect results(file, "{file}\nfiles[many] =").last() == one_refused
+}
+
+const close_problem = "# pl.messages:5: close: the text is empty"
+
+// The file has `close =`, and the source `close = Close`.
+fn close_under(comments: Str) -> List<Text> { results(polish_file, "{comments}\nclose = Zamknij") }
+
+test "a message is out of date if its comments lack even one of the present texts" {
+  comments = each(
+    "# en Shut\n# pl\n{close_problem}",
+    "# en Close\n# pl Zamknij\n{close_problem}",
+    "# en Close\n# pl.messages: close: not translated",
+    "# en Close\u{a0}\n# pl\n{close_problem}",
+    "# en Close\n\n# pl\n{close_problem}",
+    "# en Close\n# pl\n \t\n# pl.messages:",
+  )
+  line = comments.lines().size + 2
+  expect close_under(comments)
+    == ["w.txt:{line}: close: changed since this sheet was printed", one_refused]
+}
+
+test "other comments, their order, line endings and the spaces around them don't matter" {
+  comments = each(
+    "# pl.messages:99: moved\n# pl\n# Mine\n# en Close\n# en Shut",
+    " \t# en Close \r\n# pl \t\r\n  {close_problem}\r",
+  )
+  expect close_under(comments) == [one_taken]
+}
+
+test "a message is only out of date under a problem of the sheet's locale" {
+  comments = each(
+    "# en Shut\n# pl",
+    "# en Shut\n# de.messages: close: not translated",
+    "# en Shut\n# pl.messages is mine\n# see pl.messages:5",
+    "# en Shut\n{close_problem}\n",
+  )
+  expect close_under(comments) == [one_taken]
+}
+
+test "only the comments above a message's first line count" {
+  (one, rest) = ("files[one] = \{n:int} a", "files[few] = \{n:int} b\nfiles[many] = \{n:int} c")
+  expect results(polish_file, "{one}\n# pl.messages:\n{rest}") == [one_taken]
+  expect results(polish_file, "# pl.messages:\n{one}\nhelp = Pomoc\n{rest}") == [
+    "w.txt:3: files: changed since this sheet was printed",
+    "pl: 1 taken, 1 refused, 0 skipped.",
+  ]
+}
+
+test "old comments don't matter to a message that's skipped or isn't to do" {
+  lines = each("help =", "open = Otwórz", "files[one] = \{n:int} plik\nfiles[few] =\nfiles[many] =")
+  expect results(polish_file, "# pl.messages:\n{lines}") == [one_skipped]
+  expect results(polish_file, "# pl.messages:\nopen = Otwieraj")
+    == ["w.txt:3: open: already done, with other texts", one_refused]
 }
 
 test "a message that isn't to do is refused at its first line, and isn't looked into" {

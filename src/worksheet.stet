@@ -39,7 +39,8 @@ fn block(translation: Translation, key: Str) -> Text {
   )
 
   locale = translation.locale
-  var lines = "\n" + texts(translation.source, key) + texts(locale, key)
+  var lines = "\n"
+  for comment in text_comments(translation, key) { lines.add("{comment}\n") }
   for fault in translation.faults(key, locale.forms(key)) {
     lines.add("# " + report.problem_lines(key, [Problem { locale: locale.name, fault }]))
   }
@@ -59,8 +60,14 @@ fn entry(key: Str, line: to_fill.Line) -> Text {
   if line.text.is_empty() { "{label} =\n" } else { "{label} = {line.text}\n" }
 }
 
-fn texts(locale: locales.Locale, key: Str) -> Text {
-  locale.forms(key)
-    .map(form => report.line("# {locale.name} {views.form_cell(form)}".trim_end()))
-    .join("")
+// The comments that show a message's texts. A merge looks for them, to tell what has changed since.
+pub fn text_comments(translation: Translation, key: Str) -> List<Text> {
+  texts(translation.source, key) + texts(translation.locale, key)
 }
+
+fn texts(locale: locales.Locale, key: Str) -> List<Text> {
+  locale.forms(key).map(form => report.safe("# {locale.name} {views.form_cell(form)}".trim_end()))
+}
+
+// How the comment for each of the locale's problems starts. Every block has at least one.
+pub fn problem_start(translation: Translation) -> Text { "# {translation.locale.name}.messages:" }
