@@ -992,3 +992,81 @@ test "a sheet that was printed for another source is out of date" with scenarios
     expect read_file("c/fr.messages") == ""
   })
 }
+
+test "right texts beside an extra form are printed as comments, and taken without the #"
+    with scenarios {
+  original = """
+    f[one] = \{n:int} file
+    f[other] = \{n:int} files
+    a = Hello
+    d[one] = \{n:int} day
+    d[other] = \{n:int} days
+
+    """
+  russian = """
+    f[one] = \{n:int} файл
+    f[few] = \{n:int} файла
+    f[many] = \{n:int} файлов
+    f[other] = \{n:int} файла
+    a = Привет
+    a[one] =
+    d[one] = \{n:int} день
+    d[few] = \{n:int} дня
+    d[many] = дней
+    d[other] = \{n:int} дня
+
+    """
+  sheet = """
+    @worksheet ru
+    # 3 to do, 0 done, 0 waiting for the source
+    # Forms: one (1), few (2), many (0)
+
+    # en [one] \{n:int} file
+    # en [other] \{n:int} files
+    # ru [one] \{n:int} файл
+    # ru [few] \{n:int} файла
+    # ru [many] \{n:int} файлов
+    # ru [other] \{n:int} файла
+    # ru.messages:4: f: extra form [other], which no count uses
+    # These are right already. Remove each # to drop the extra forms.
+    #f[one] = \{n:int} файл
+    #f[few] = \{n:int} файла
+    #f[many] = \{n:int} файлов
+
+    # en Hello
+    # ru Привет
+    # ru [one]
+    # ru.messages:6: a: extra form [one], as the source isn't plural
+    # These are right already. Remove each # to drop the extra forms.
+    #a = Привет
+
+    # en [one] \{n:int} day
+    # en [other] \{n:int} days
+    # ru [one] \{n:int} день
+    # ru [few] \{n:int} дня
+    # ru [many] дней
+    # ru [other] \{n:int} дня
+    # ru.messages:10: d: extra form [other], which no count uses
+    # ru.messages:9: d: missing placeholder \{n:int}
+    d[one] = \{n:int} день
+    d[few] = \{n:int} дня
+    d[many] = дней
+
+    """
+  with_files([("en.messages", original), ("ru.messages", russian)], () => {
+    expect run_command("todo c ru") == CommandResult { stdout: sheet }
+
+    write_file("w.txt", sheet)
+    expect run_command("merge c w.txt")
+      == CommandResult { stdout: "ru: 0 taken, 0 refused, 1 skipped.\n" }
+    expect read_file("c/ru.messages") == russian
+
+    filled =
+      sheet.replace("#f", "f").replace("#a = Привет\n", "").replace("= дней", `= {n:int} дней`)
+    write_file("filled.txt", "{filled}\na = Привет\n".replace("\n", "\r\n"))
+    expect run_command("merge c filled.txt")
+      == CommandResult { stdout: "ru: 3 taken, 0 refused, 0 skipped.\n" }
+    expect run_command("check c")
+      == CommandResult { stdout: "Checked 3 messages in en, ru: 3 valid, 0 with problems.\n" }
+  })
+}

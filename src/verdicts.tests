@@ -58,10 +58,9 @@ test "an untouched message is refused once the file has another text for it" {
     == ["w.txt:2: save: missing placeholder \{name:text}", one_refused]
 }
 
-test "a message whose only problem is an extra form isn't taken until it's changed" {
+test "a message whose only problem is an extra form is taken, changed or not" {
   file = "close = Zamknij\nclose[one] = Zamknij"
-  expect results(file, "close = Zamknij") == [one_skipped]
-  expect results(file, "close = Zamknij!") == ["pl: 1 taken, 0 refused, 0 skipped."]
+  expect results(file, each("close = Zamknij", "close = Zamknij!")) == [one_taken]
 }
 
 test "a text that wasn't carried over is untouched while its line is empty" {
