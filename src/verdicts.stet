@@ -36,7 +36,6 @@ spec fn deserves(translation: Translation, sheet: Sheet, key: Str, forms: [Form]
   translation.needs(key)
     and translation.accepts(key, forms)
     and not is_out_of_date(translation, sheet, key, forms)
-    and not is_as_printed(translation, key, forms)
 }
 
 spec fn is_unfilled(forms: [Form]) -> Bool {

@@ -148,7 +148,9 @@ test "a worksheet is all skipped as it's printed, and all taken once it's filled
   english: List<Entry>,
   polish: List<Entry>,
 ) {
-  catalog = catalog_of([("en", english_of(english)), ("pl", polish_of(polish))])
+  // Half of the time, every message has a form that Polish doesn't use.
+  extras = each("", "a[two] = x\nb[two] = x\nc[two] = x\n")
+  catalog = catalog_of([("en", english_of(english)), ("pl", extras + polish_of(polish))])
   translation = translations.find(catalog, "pl")
   to_do = catalog.keys().filter(key => translation.status(key) == :to_do)
   printed = worksheet.write(translation)
@@ -165,15 +167,8 @@ test "a worksheet is all skipped as it's printed, and all taken once it's filled
   })
 
   judged = judge_all(translation, locales.parse_sheet(filled.join("\n")))
-  expect judged.size == to_do.size
-  for message in judged {
-    present = translation.locale.forms(message.key)
-    is_as_printed = message.forms.all(form => {
-      present.filter(own => own.category == form.category).map(own => own.text) == [form.text]
-    })
-
-    expect message.verdict == if is_as_printed { :skipped } else { :taken }
-  }
+  expect judged.map(message => message.key) == to_do
+  expect judged.all(message => message.verdict is :taken)
 }
 
 // What may happen to a file while its sheet is out with the translator.
