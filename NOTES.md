@@ -1,7 +1,6 @@
 # Notes
 
 ## Open questions
-- **Should `merge` take an untouched message whose carried-over texts are already right?** That happens when its only problem is an extra form, such as `[other]` in Polish. For now it's skipped like any untouched message, so that an unfilled sheet changes nothing (rule 11). It stays to do until I delete the extra line from the file, or change one of its texts in the sheet.
 - **Is it right that a text with a control character or a direction override isn't carried over?** Printing it would break rule 10, and altering it would break rule 13, so for now its line stays empty. A tab counts, as it does in `browse`. Direction marks, embeddings and isolates are carried over, since correct Arabic and Hebrew need them and they only order their own line.
 
 ## Rules that must always hold
@@ -20,6 +19,7 @@
 13. A text on a line to fill is always the file's own text for that key and form.
 14. When a message is taken, each carried-over text that I left alone is in the file exactly as it was before.
 15. A message that's out of date never changes the file.
+16. A message that's to do, passes both checks and isn't out of date is always taken.
 
 ## Other rules
 - French, Spanish, Italian, Portuguese and Catalan need `[many]`, which CLDR uses for whole millions. A `@plural` line can drop it.
@@ -49,7 +49,7 @@
 - A worksheet has a block for each message to do, in the source's order: the source's texts and then the locale's, as `browse` shows them, the locale's problems, and a line to fill for each needed form, in the order of `:rules`. No line ends with an ASCII space, but a text keeps any other kind at its end.
 - Unlike a comment, a line to fill keeps its text's direction marks, embeddings and isolates. It stays empty if the text has any character that `browse` replaces with U+FFFD, but the message's other lines still get theirs.
 - A sheet's first line is `@worksheet LOCALE`, where LOCALE is all the rest of the line. So no sheet can name a locale that has a control character in its name, or a space at either end. The other lines are read like a locale's, but with no `@plural`, and all of their mistakes are listed.
-- A sheet's message whose texts are all empty is skipped, whatever its key. One that's done is skipped if it has the file's forms and texts, in any order. One that's to do is skipped if it has just the forms and texts that `todo` would print for it now, in any order. Any other that isn't to do is refused without being checked.
+- A sheet's message whose texts are all empty is skipped, whatever its key. One that's done is skipped if it has the file's forms and texts, in any order. One that's to do is skipped if it has just the forms and texts that `todo` would now print for it without a #, in any order. So right lines whose # was removed are never skipped: if they're out of date, they're refused. Any other that isn't to do is refused without being checked.
 - Only ASCII spaces around a sheet's comment are ignored, since a text keeps any other kind. A message that's typed straight under another's comments is out of date, as they don't show its texts.
 - A sheet's messages are in the order of their first lines, both for refusals and at the end of the file. A taken message's lines are written together, as `key[few] = text`, where its first old line was, and its other old lines go.
 - Those lines end with CR LF if the file's first line does, and else LF. Everything else in the file stays as it was, except that an unended last line is ended. If nothing is taken, the file isn't written, and `merge` doesn't find out whether it could be. A link is refused either way.

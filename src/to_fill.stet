@@ -1,6 +1,8 @@
 // The lines that a worksheet gives a translator to fill, and the texts that they start with.
+import ./check
 import ./form_check { can_produce }
 import ./locales { Form }
+import ./placeholders
 import ./plural { Category }
 import ./translations { Translation }
 import ./visibility { acts_on_terminal, is_legible }
@@ -43,6 +45,67 @@ pub fn lines(translation: Translation, key: Str) -> List<Line> {
   present = translation.locale.forms(key)
   forms_to_fill(translation, key)
     .map(category => Line { category, text: carried_over(present, category) })
+}
+
+// The lines would be taken just as they start, since the message's only problems are extra forms.
+pub fn are_right(translation: Translation, key: Str) -> Bool {
+  claim if translation.is_ready(key) {
+    result == translation.accepts(key, as_forms(lines(translation, key)))
+  }
+
+  // Otherwise no sheet passes with their texts, however it orders them.
+  claim result or not translation.is_ready(key) or every forms: List<Form> {
+    if has_texts_of(forms, lines(translation, key)) { not translation.accepts(key, forms) }
+  }
+
+  printed = as_forms(lines(translation, key))
+  spec wanted = forms_to_fill(translation, key)
+  prove printed.size == wanted.size
+    and every at in 0..printed.size { printed[at].category == wanted[at] }
+  prove every category: Category {
+    (any form in printed { form.category == category }) == wanted.has(category)
+  }
+
+  prove every form in printed {
+    any line in lines(translation, key) {
+      form.text == line.text and form.placeholders == placeholders.find(line.text)
+    }
+  }
+
+  prove every forms: List<Form> {
+    if has_texts_of(forms, lines(translation, key)) and translation.accepts(key, forms) {
+      translation.accepts(key, printed)
+    }
+  } by {
+    prove every form in printed {
+      any own in forms {
+        own.text == form.text and own.placeholders == form.placeholders
+      }
+    }
+
+    prove check.match_all(printed, translation.source.forms(key))
+    prove every form in printed { is_legible(form.text) }
+  }
+
+  translation.faults(key, printed).is_empty()
+}
+
+spec fn has_texts_of(forms: [Form], printed: [Line]) -> Bool {
+  every line in printed {
+    any form in forms {
+      form.text == line.text and form.placeholders == placeholders.find(form.text)
+    }
+  }
+}
+
+// They aren't in a sheet yet, so they have no line numbers.
+fn as_forms(printed: [Line]) -> List<Form> {
+  printed.map(line => Form {
+    category: line.category,
+    text: line.text,
+    placeholders: placeholders.find(line.text),
+    line: 0,
+  })
 }
 
 fn forms_to_fill(translation: Translation, key: Str) -> List<Category?> {

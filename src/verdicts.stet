@@ -1,6 +1,7 @@
 // Decides what becomes of each message in a sheet.
 import ./check { Fault }
 import ./locales { Form, Sheet }
+import ./placeholders
 import ./to_fill
 import ./translations { Translation }
 import ./visibility { is_legible }
@@ -18,6 +19,11 @@ spec fn is_as_printed(translation: Translation, key: Str, forms: [Form]) -> Bool
   forms.size == printed.size and every line in printed {
     any form in forms { form.category == line.category and form.text == line.text }
   }
+}
+
+// Lines that are right already are printed as comments, so only a translator puts them in a sheet.
+spec fn is_left_alone(translation: Translation, key: Str, forms: [Form]) -> Bool {
+  is_as_printed(translation, key, forms) and not translation.accepts(key, forms)
 }
 
 // The comments above the message came from `todo`, but don't show every text that it has now.
@@ -53,7 +59,7 @@ pub fn judge_all(translation: Translation, sheet: Sheet) -> List<Judged> {
   claim every message in result {
     if translation.needs(message.key) {
       (message.verdict is :skipped)
-        == (is_unfilled(message.forms) or is_as_printed(translation, message.key, message.forms))
+        == (is_unfilled(message.forms) or is_left_alone(translation, message.key, message.forms))
     }
   }
 
@@ -71,11 +77,24 @@ pub fn judge_all(translation: Translation, sheet: Sheet) -> List<Judged> {
   })
 }
 
+// Whatever `todo` prints without a # is skipped if it comes back as it was.
+pub proof fn as_printed_is_skipped(
+  translation: Translation,
+  sheet: Sheet,
+  key: Str,
+  forms: [Form],
+) {
+  require translation.needs(key), not to_fill.are_right(translation, key)
+  require is_as_printed(translation, key, forms)
+  require every form in forms { form.placeholders == placeholders.find(form.text) }
+  claim judge(translation, sheet, key, forms) is :skipped
+}
+
 fn judge(translation: Translation, sheet: Sheet, key: Str, forms: [Form]) -> Verdict {
   claim (result is :taken) == deserves(translation, sheet, key, forms)
   claim if is_unfilled(forms) { result is :skipped }
   claim if translation.needs(key) {
-    (result is :skipped) == (is_unfilled(forms) or is_as_printed(translation, key, forms))
+    (result is :skipped) == (is_unfilled(forms) or is_left_alone(translation, key, forms))
   }
 
   claim (result is :refused(:out_of_date))
@@ -89,11 +108,16 @@ fn judge(translation: Translation, sheet: Sheet, key: Str, forms: [Form]) -> Ver
     :waiting => :refused(:waiting)
     :done if has_same_texts(translation.locale.forms(key), forms) => :skipped
     :done => :refused(:already_done)
-    :to_do if is_untouched(to_fill.lines(translation, key), forms) => :skipped
-    :to_do if has_changed(translation, key, sheet.comments_above(forms[0].line)) =>
-      :refused(:out_of_date)
     :to_do => {
       faults = translation.faults(key, forms)
+      if not faults.is_empty() and is_untouched(to_fill.lines(translation, key), forms) {
+        return :skipped
+      }
+
+      if has_changed(translation, key, sheet.comments_above(forms[0].line)) {
+        return :refused(:out_of_date)
+      }
+
       if faults.is_empty() { :taken } else { :refused(:faulty(faults)) }
     }
   }

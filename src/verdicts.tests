@@ -63,6 +63,13 @@ test "a message whose only problem is an extra form is taken, changed or not" {
   expect results(file, each("close = Zamknij", "close = Zamknij!")) == [one_taken]
 }
 
+test "right texts are refused like any others once they're out of date" {
+  expect results(
+    "close = Zamknij\nclose[one] = Zamknij",
+    "# en Shut\n{close_problem}\nclose = Zamknij",
+  ) == ["w.txt:4: close: changed since this sheet was printed", one_refused]
+}
+
 test "a text that wasn't carried over is untouched while its line is empty" {
   file = "files[one] = \{n:int}\tplik\nfiles[few] = \{n:int} pliki"
   expect results(file, "files[one] =\nfiles[few] = \{n:int} pliki\nfiles[many] =") == [one_skipped]
@@ -144,6 +151,16 @@ expect results(polish_file, "help = \{\u{1b}}")
 
 expect results(polish_file, "") == ["pl: 0 taken, 0 refused, 0 skipped."]
 
+// Without its extra forms the message would be done, and each of its texts can be carried over.
+fn has_only_extra_forms(translation: Translation, key: Str) -> Bool {
+  is_plural = translation.source.forms(key)[0].category is not none
+  needed = translation.locale.forms(key).filter(form => {
+    if is_plural { form.category is some(:one | :few | :many) } else { form.category is none }
+  })
+
+  translation.faults(key, needed).is_empty() and not needed.any(form => form.text.has('\u{1b}'))
+}
+
 test "a worksheet is all skipped as it's printed, and all taken once it's filled in" (
   english: List<Entry>,
   polish: List<Entry>,
@@ -156,14 +173,16 @@ test "a worksheet is all skipped as it's printed, and all taken once it's filled
   printed = worksheet.write(translation)
 
   unfilled = judge_all(translation, locales.parse_sheet(printed))
-  expect unfilled.map(message => message.key) == to_do
+  expect unfilled.map(message => message.key)
+    == to_do.filter(key => not has_only_extra_forms(translation, key))
   expect unfilled.all(message => message.verdict is :skipped)
 
   // Any of the source's texts has the right placeholders. The file may have that very text.
   addition = each("", " new")
   filled = printed.lines().map(line => {
-    if line.starts_with("#") or not line.contains("=") { return "{line}" }
-    "{line.cut('=').0}= {catalog.source().forms(line[..1])[0].text}{addition}"
+    if line.starts_with("# ") or not line.contains("=") { return "{line}" }
+    label = line.trim_prefix("#").cut('=').0
+    "{label}= {catalog.source().forms(label[..1])[0].text}{addition}"
   })
 
   judged = judge_all(translation, locales.parse_sheet(filled.join("\n")))

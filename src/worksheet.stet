@@ -34,8 +34,8 @@ fn blocks(translation: Translation, keys: [Text]) -> Text {
 }
 
 fn block(translation: Translation, key: Str) -> Text {
-  claim result.bytes.ends_with(
-    to_fill.lines(translation, key).flat_map(line => entry(key, line).bytes)
+  claim result.ends_with(
+    entries(key, to_fill.lines(translation, key), to_fill.are_right(translation, key))
   )
 
   locale = translation.locale
@@ -45,18 +45,32 @@ fn block(translation: Translation, key: Str) -> Text {
     lines.add("# " + report.problem_lines(key, [Problem { locale: locale.name, fault }]))
   }
 
-  for line in to_fill.lines(translation, key) { lines.add(entry(key, line)) }
-  lines
+  // A merge would take these, and a sheet that's left as printed must change nothing.
+  are_right = to_fill.are_right(translation, key)
+  if are_right {
+    lines.add("# These are right already. Remove each # to drop the extra forms.\n")
+  }
+
+  lines + entries(key, to_fill.lines(translation, key), is_commented_out: are_right)
+}
+
+fn entries(key: Str, lines: [to_fill.Line], is_commented_out: Bool) -> Text {
+  claim result.bytes == lines.flat_map(line => entry(key, line, is_commented_out).bytes)
+
+  var output = ""
+  for line in lines { output.add(entry(key, line, is_commented_out)) }
+  output
 }
 
 // Unlike a comment's, this text goes back into the file, so it's printed just as it is.
-fn entry(key: Str, line: to_fill.Line) -> Text {
+fn entry(key: Str, line: to_fill.Line, is_commented_out: Bool) -> Text {
   claim result.bytes
-    == locales.label_of(key, line.category).bytes
+    == (if is_commented_out { "#" } else { "" }).bytes
+      + locales.label_of(key, line.category).bytes
       + (if line.text.is_empty() { " =".bytes } else { " = ".bytes + line.text.bytes })
       + "\n".bytes
 
-  label = locales.label_of(key, line.category)
+  label = (if is_commented_out { "#" } else { "" }) + locales.label_of(key, line.category)
   if line.text.is_empty() { "{label} =\n" } else { "{label} = {line.text}\n" }
 }
 

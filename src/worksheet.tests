@@ -38,3 +38,15 @@ test "a text keeps its wide spaces, and nothing acts on the terminal" {
     "",
   ]
 }
+
+test "only lines that are all right and all carried over are printed as comments" {
+  expect lines_for("ja", "a = A", "a = \u{200f}x\u{a0}\na[one] = y\na[one] = \{").last_items(3) == [
+    "# These are right already. Remove each # to drop the extra forms.",
+    "#a = \u{200f}x\u{a0}",
+    "",
+  ]
+
+  lines = lines_for("ja", "a = A", each("a = x\ty", "a = x\na = x") + "\na[one] = y")
+  expect lines.last_items(2) == ["a =", ""]
+    and not lines.any(line => line.contains("right already"))
+}

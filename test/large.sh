@@ -67,6 +67,21 @@ fill_in < untouched
 [ "$("$PROGRAM" merge app sheet)" = 'ar: 1,250 taken, 0 refused, 0 skipped.' ]
 grep -vF '[two]' app/ar.messages | cmp - before
 
+# Every message has an extra form, so the whole sheet is comments until each # is removed.
+cp app/ja.messages before
+sed -e 's/title =/title[one] =/' -e 's/\[other\]/[one]/' before >> app/ja.messages
+"$PROGRAM" todo app ja > untouched
+[ "$("$PROGRAM" merge app untouched)" = 'ja: 0 taken, 0 refused, 0 skipped.' ]
+sed 's/^#screen/screen/' untouched > sheet
+
+# That sheet is all out of date while the source is reworded, and all taken once it's put back.
+plant en 's/page/leaf/'
+"$PROGRAM" merge app sheet > out || [ $? = 1 ]
+[ "$(grep -c ': changed since this sheet was printed$' out)" = 5000 ]
+plant en 's/leaf/page/'
+[ "$("$PROGRAM" merge app sheet)" = 'ja: 5,000 taken, 0 refused, 0 skipped.' ]
+cmp before app/ja.messages
+
 # And then every message, from nothing.
 printf '\357\273\277# Arabic\r\n' > app/ar.messages
 chmod 640 app/ar.messages
