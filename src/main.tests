@@ -1070,3 +1070,31 @@ test "right texts beside an extra form are printed as comments, and taken withou
       == CommandResult { stdout: "Checked 3 messages in en, ru: 3 valid, 0 with problems.\n" }
   })
 }
+
+test "a message whose whole text is typed comes first, however many others match" with scenarios {
+  verbs = ["copy", "move", "open", "read", "save", "send", "sync", "lock", "load", "list"]
+  original = verbs.map(verb => "settings.{verb} = Could not {verb} the file\n").join("")
+    + "photo.error = Could not set the file\n"
+  listed = """
+       1  photo.error    Could not set the file
+       2  settings.copy  Could not copy the file
+       3  settings.move  Could not move the file
+       4  settings.open  Could not open the file
+       5  settings.read  Could not read the file
+       6  settings.save  Could not save the file
+       7  settings.send  Could not send the file
+       8  settings.sync  Could not sync the file
+       9  settings.lock  Could not lock the file
+      10  settings.load  Could not load the file
+    The best 10 of 11. Type a number to see one, or search for more words.
+
+    """
+  with_files([("en.messages", original)], () => {
+    expect run_command("browse c", input: "Could not set the file\ncould  not set the file\n1\n")
+      == CommandResult {
+        stdout: listed
+          + listed
+          + "photo.error\n  en  Could not set the file\nValid in every locale.\n",
+      }
+  })
+}
