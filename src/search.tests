@@ -47,3 +47,42 @@ test "a message is found by its own text, whatever that is" (text: Text) {
   line = text.replace("\n", " ").replace("\r", " ").trim()
   expect Index(catalog_of([("en", "a = {line}")])).find(line) == ["a"]
 }
+
+// Words that are inside each other and inside the keys, so that many messages match.
+table Word | text: Str {
+  set      | "set"
+  capital  | "Set"
+  settings | "settings"
+  the      | "the"
+  file     | "file"
+}
+
+type Phrase { first: Word, second: Word?, has_wide_gap: Bool }
+
+fn Phrase.text(self, gap: Str) -> Text {
+  if @second is some(second) { "{@first.text}{gap}{second.text}" } else { @first.text }
+}
+
+test "matches with just the typed words come first, and the order is otherwise the matcher's" (
+  messages: List<(Word, Phrase, Phrase?)>,
+  typed: Phrase,
+) {
+  var file = "", keys = List<Text>(), haystacks = List<Text>(), whole = Set<Text>()
+  for at, (name, one, other) in messages {
+    key = "{name.text}.{at}"
+    var haystack = copy key
+    for category, phrase in if other is some(more) { [one, more][..] } else { [one][..] } {
+      text = phrase.text(if phrase.has_wide_gap { " \u{a0}" } else { " " })
+      file.add("{key}[{["one", "other"][category]}] = {text}\n")
+      haystack.add(" {text}")
+      if phrase.text(" ").lower_ascii() == typed.text(" ").lower_ascii() { whole.add(key) }
+    }
+
+    keys.push(key)
+    haystacks.push(haystack)
+  }
+
+  ranked = fuzzy.query(typed.text(" ")).best_match_indexes(haystacks, keys.size).map(at => keys[at])
+  expect Index(catalog_of([("en", file)])).find(typed.text(" "))
+    == ranked.filter(key => whole.has(key)) + ranked.filter(key => not whole.has(key))
+}
