@@ -40,6 +40,7 @@
 - A link out of the folder is listed among the catalog's other mistakes, whether or not its target exists, and however many links are on the way. So is one that leaves the folder and comes back, such as `c/de.messages` to `../c/en.messages`.
 - The program doesn't look up its working folder. That shows if the folder is named by a relative path through a link, say `via`, and a locale is an absolute link with `/via/` in it. If that leads to another `via`, and to a name that this folder has too, the runtime's advice for programmers comes before the refusal. If it leads to this folder but to no file, it's called a link to the outside.
 - A search lists the ten best matches. Its words may come in any order, with any kind of space between them, and case only matters if one has a capital.
+- A text only comes first as just the typed words if its accents, punctuation and invisible characters are the same too. It still has to match, so a typed capital can leave it out.
 - A number picks from the last list that had matches, and is searched for if it isn't in that list. `:find` always searches.
 - While a file is broken, the prompt reports that in place of each answer. `browse` still exits with 0, unless the catalog was broken at the start.
 - Tab completes the keys that the last answer read, so a new key needs one answer first.

@@ -32,6 +32,23 @@ test "case only matters once there's a capital" {
   expect index.find("Open") == ["a"]
 }
 
+test "a whole text's case doesn't matter in any script, but its accents and punctuation do" {
+  (typed, text, is_first) = each(
+    ("файл", "ФАЙЛ", true),
+    ("οδος", "ΟΔΟΣ", true),
+    ("café", "Cafe\u{301}", true),
+    ("cafe", "Café", false),
+    ("save", "Save?", false),
+  )
+  index = Index(catalog_of([("en", "long.way.round = {text}\n{typed} = x")]))
+  expect index.find(typed)
+    == if is_first { ["long.way.round", typed] } else { [typed, "long.way.round"] }
+}
+
+test "with nothing typed, an empty text doesn't come first" {
+  expect Index(catalog_of([("en", "a = A\nb =")])).find("") == ["a", "b"]
+}
+
 expect sample().find("café menu") == ["menu.cafe"]
 expect sample().find("zzz").is_empty()
 expect sample().find("old.k") == ["old.key"]
