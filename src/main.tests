@@ -307,6 +307,22 @@ test "a terminal that's too simple for the editor still has a prompt" with scena
   })
 }
 
+// A reader such as `tee` passes an answer on a moment later, when an editor would have the terminal
+// in raw mode again, and a line break would no longer return to the left.
+test "with its output in a pipe, browse has a plain prompt and leaves the terminal alone"
+    with scenarios {
+  with_files([("en.messages", "a = Save")], () => {
+    process = start_command("browse c", has_piped_output: true, has_terminal: true)
+    greeting = "1 message in en. Type a few words to search, or :help.\n> "
+    expect becomes_true(1s, () => process.stdout().starts_with(greeting.trim_suffix("> ")))
+
+    process.type_text("a\r:quit\r")
+    expect process.wait_for_exit(1s) == 0
+    expect not process.terminal_output().contains("\u{1b}")
+    expect process.stdout() == greeting + "a\n  en  Save\nValid in every locale.\n> "
+  })
+}
+
 test "a misnamed source is both missing and misnamed" with scenarios {
   with_files([("en.messages.txt", save)], () => {
     expect run_command("check c") == CommandResult {
