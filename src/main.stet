@@ -3,6 +3,8 @@ must be proved
 
 import cli
 import io
+import screen_io
+import terminal
 import ./browse
 import ./catalogs { BadCatalog, Catalog }
 import ./check
@@ -41,6 +43,13 @@ claim never uses files except [
   io.stdin,
   io.Reader.read_line,
 ]
+
+// A line editor leaves the terminal raw, which would garble output that gets there through a pipe.
+claim before terminal.prompt(_) {
+  any Terminal.is_terminal(stream) returned true { stream == :output }
+}
+
+claim never uses Terminal.set_input_mode except [terminal.prompt, screen_io.ScreenIo]
 
 // What `check` owes the translator, once it has read this catalog.
 spec fn is_truthful(code: u8, printed: [u8]?, catalog: Catalog) -> Bool {
