@@ -44,7 +44,7 @@
 - A number picks from the last list that had matches, and is searched for if it isn't in that list. `:find` always searches.
 - While a file is broken, the prompt reports that in place of each answer. `browse` still exits with 0, unless the catalog was broken at the start.
 - Tab completes the keys that the last answer read, so a new key needs one answer first.
-- History lasts for one session. From a pipe, `browse` prints no greeting or prompt.
+- History lasts for one session. From a pipe, `browse` prints no greeting or prompt. If only its output is redirected, both go there with the answers, but what's typed doesn't.
 - Where `browse` shows a text, it leaves out direction marks, embeddings and isolates, and shows control characters and direction overrides as U+FFFD. In the line for a problem or a mistake, all of those are U+FFFD.
 - A key that the source lacks is neither waiting, to do nor done, so a worksheet leaves it out.
 - A worksheet has a block for each message to do, in the source's order: the source's texts and then the locale's, as `browse` shows them, the locale's problems, and a line to fill for each needed form, in the order of `:rules`. No line ends with an ASCII space, but a text keeps any other kind at its end.

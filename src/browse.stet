@@ -20,6 +20,12 @@ pub fn run(path: Path, source: Str) {
   if not Terminal.is_terminal(:input) { return read_plain_lines(edit current, path, label: "") }
 
   io.write_stdout(current.greeting())
+
+  // The prompt goes the same way as the answers, so that it can't overtake one.
+  if not Terminal.is_terminal(:output) {
+    return read_plain_lines(edit current, path, label: prompt_label)
+  }
+
   edit_lines(edit current, path) catch terminal.NoTerminal(_) {
     read_plain_lines(edit current, path, label: prompt_label)
   }
@@ -53,7 +59,7 @@ fn completions(current: Session, before_cursor: Str) -> term_ui.Completions {
   }
 }
 
-// Reads from a pipe, a file, or a terminal that's too simple for the editor.
+// Reads from a pipe, a file, or a terminal where the editor can't be used.
 fn read_plain_lines(edit current: Session, path: Path, label: Str) {
   var input = io.stdin()
   loop {
