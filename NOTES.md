@@ -54,6 +54,7 @@
 - Only ASCII spaces around a sheet's comment are ignored, since a text keeps any other kind. A message that's typed straight under another's comments is out of date, as they don't show its texts.
 - A sheet's messages are in the order of their first lines, both for refusals and at the end of the file. A taken message's lines are written together, as `key[few] = text`, where its first old line was, and its other old lines go.
 - Those lines end with CR LF if the file's first line does, and else LF. Everything else in the file stays as it was, except that an unended last line is ended. If nothing is taken, the file isn't written, and `merge` doesn't find out whether it could be. A link is refused either way.
-- If the locale's file changes while `merge` is judging a sheet, it judges the sheet again, so two merges at once both count. Only another program's save in the instant before the file is replaced can be lost.
+- If the locale's file changes while `merge` is judging a sheet, it judges the sheet again, so two merges at once both count.
+- I mustn't merge while something else is writing the locale's file. `merge` can't tell that more is coming, and doesn't guess or wait. It keeps what was there at its last look, just before it replaces the file, even half a line. A save between that look and the replacement is lost, and so is all that a program writes afterwards to the file that it already had open, however much later.
 - Another locale that's a link to the merged file shows the new texts too. A hard link to it keeps the old ones.
 - `merge` prints its results after it has saved the file. If it then can't print, or the disk fails just as the save ends, it exits with 2 although the file is new.

@@ -71,7 +71,7 @@ pub fn is_link(folder: Path, name: Str) -> Bool {
 }
 
 // Replaces the whole file in one step. If it no longer holds `before`, it's left alone and the
-// result is false, so that nobody's edit is lost.
+// result is false. A program that still has the old file open goes on writing to that one, unseen.
 pub fn replace_file(folder: Path, name: Str, before: [u8], after: [u8]) -> Bool {
   claim never uses files except [Snapshot.replace_if_unchanged]
   claim before Snapshot.replace_if_unchanged(seen, path, contents, _) {
