@@ -1,7 +1,7 @@
 # Notes
 
 ## Open questions
-- **Is it right that a text with a control character or a direction override isn't carried over?** Printing it would break rule 10, and altering it would break rule 13, so for now its line stays empty. A tab counts, as it does in `browse`. Direction marks, embeddings and isolates are carried over, since correct Arabic and Hebrew need them and they only order their own line.
+None.
 
 ## Rules that must always hold
 1. My language's plural rule gives every count, from 0 up, exactly one category.
@@ -45,7 +45,7 @@
 - While a file is broken, the prompt reports that in place of each answer. `browse` still exits with 0, unless the catalog was broken at the start.
 - Tab completes the keys that the last answer read, so a new key needs one answer first.
 - History lasts for one session. From a pipe, `browse` prints no greeting or prompt. If only its output is redirected, both go there with the answers, but what's typed doesn't.
-- Where `browse` shows a text, it leaves out direction marks, embeddings and isolates, and shows control characters and direction overrides as U+FFFD. In the line for a problem or a mistake, all of those are U+FFFD.
+- Where `browse` shows a text, it leaves out direction marks, embeddings and isolates, and shows control characters, U+2028, U+2029 and direction overrides as U+FFFD. In the line for a problem or a mistake, all of those are U+FFFD.
 - A key that the source lacks is neither waiting, to do nor done, so a worksheet leaves it out.
 - A worksheet has a block for each message to do, in the source's order: the source's texts and then the locale's, as `browse` shows them, the locale's problems, and a line to fill for each needed form, in the order of `:rules`. No line ends with an ASCII space, but a text keeps any other kind at its end.
 - Unlike a comment, a line to fill keeps its text's direction marks, embeddings and isolates. It stays empty if the text has any character that `browse` replaces with U+FFFD, but the message's other lines still get theirs.
