@@ -59,20 +59,14 @@ pub fn are_right(translation: Translation, key: Str) -> Bool {
   }
 
   printed = as_forms(lines(translation, key))
-  spec wanted = forms_to_fill(translation, key)
-  prove printed.size == wanted.size
-    and every at in 0..printed.size { printed[at].category == wanted[at] }
-  prove every category: Category {
-    (any form in printed { form.category == category }) == wanted.has(category)
-  }
+  proof same_texts_pass(translation, key, printed)
+  translation.faults(key, printed).is_empty()
+}
 
-  prove every form in printed {
-    any line in lines(translation, key) {
-      form.text == line.text and form.placeholders == placeholders.find(line.text)
-    }
-  }
-
-  prove every forms: List<Form> {
+// The lines to fill always have the right forms, so only their texts can make them fail.
+proof fn same_texts_pass(translation: Translation, key: Str, printed: [Form]) {
+  require printed == as_forms(lines(translation, key))
+  claim every forms: List<Form> {
     if has_texts_of(forms, lines(translation, key)) and translation.accepts(key, forms) {
       translation.accepts(key, printed)
     }
@@ -87,7 +81,18 @@ pub fn are_right(translation: Translation, key: Str) -> Bool {
     prove every form in printed { is_legible(form.text) }
   }
 
-  translation.faults(key, printed).is_empty()
+  spec wanted = forms_to_fill(translation, key)
+  prove printed.size == wanted.size
+    and every at in 0..printed.size { printed[at].category == wanted[at] }
+  prove every category: Category {
+    (any form in printed { form.category == category }) == wanted.has(category)
+  }
+
+  prove every form in printed {
+    any line in lines(translation, key) {
+      form.text == line.text and form.placeholders == placeholders.find(line.text)
+    }
+  }
 }
 
 spec fn has_texts_of(forms: [Form], printed: [Line]) -> Bool {
