@@ -58,6 +58,7 @@ pub spec fn ends_in_problem(text: [u8]) -> Bool {
 pub fn problem_lines(key: Str, problems: [Problem]) -> Text {
   claim result.bytes == problems.flat_map(problem => problem_line(key, problem).bytes)
   claim problems.is_empty() or ends_in_problem(result.bytes)
+  claim problems.is_empty() or result.ends_with("\n")
 
   var lines = ""
   for problem in problems { lines.add(problem_line(key, problem)) }

@@ -34,14 +34,17 @@ fn blocks(translation: Translation, keys: [Text]) -> Text {
 }
 
 fn block(translation: Translation, key: Str) -> Text {
-  claim result.ends_with(
-    entries(key, to_fill.lines(translation, key), to_fill.are_right(translation, key))
+  claim result.bytes.ends_with(
+    "\n".bytes
+      + entries(key, to_fill.lines(translation, key), to_fill.are_right(translation, key)).bytes
   )
 
   locale = translation.locale
   var lines = "\n"
   for comment in text_comments(translation, key) { lines.add("{comment}\n") }
   for fault in translation.faults(key, locale.forms(key)) {
+    invariant lines.ends_with("\n")
+
     lines.add("# " + report.problem_lines(key, [Problem { locale: locale.name, fault }]))
   }
 
