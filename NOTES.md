@@ -51,6 +51,7 @@ None.
 - Unlike a comment, a line to fill keeps its text's direction marks, embeddings and isolates. It stays empty if the text has any character that `browse` replaces with U+FFFD, but the message's other lines still get theirs.
 - A sheet's first line is `@worksheet LOCALE`, where LOCALE is all the rest of the line. So no sheet can name a locale that has a control character in its name, or a space at either end. The other lines are read like a locale's, but with no `@plural`, and all of their mistakes are listed.
 - A sheet's message whose texts are all empty is skipped, whatever its key. One that's done is skipped if it has the file's forms and texts, in any order. One that's to do is skipped if it has just the forms and texts that `todo` would now print for it without a #, in any order. So right lines whose # was removed are never skipped: if they're out of date, they're refused. Any other that isn't to do is refused without being checked.
+- In rule 14, "before" means when the sheet was printed. That only differs from the file at the merge after a change that the sheet's comments don't show, or if they're gone.
 - Only ASCII spaces around a sheet's comment are ignored, since a text keeps any other kind. A message that's typed straight under another's comments is out of date, as they don't show its texts.
 - A sheet's messages are in the order of their first lines, both for refusals and at the end of the file. A taken message's lines are written together, as `key[few] = text`, where its first old line was, and its other old lines go.
 - Those lines end with CR LF if the file's first line does, and else LF. Everything else in the file stays as it was, except that an unended last line is ended. If nothing is taken, the file isn't written, and `merge` doesn't find out whether it could be. A link is refused either way.
