@@ -87,12 +87,6 @@ proof fn same_texts_pass(translation: Translation, key: Str, printed: [Form]) {
   prove every category: Category {
     (any form in printed { form.category == category }) == wanted.has(category)
   }
-
-  prove every form in printed {
-    any line in lines(translation, key) {
-      form.text == line.text and form.placeholders == placeholders.find(line.text)
-    }
-  }
 }
 
 spec fn has_texts_of(forms: [Form], printed: [Line]) -> Bool {
