@@ -18,22 +18,23 @@ const japanese = """
   files[other] = \{n:int}件
   """
 
-fn with_catalog(scene: fn()) {
-  scenarios.run(
-    main,
-    autostart: false,
-    files: [("app/en.messages", english), ("app/ja.messages", japanese), ("app/README", "Hi")],
-    scene,
-  )
+const valid_files = [("en.messages", english), ("ja.messages", japanese), ("README", "Hi")]
+
+// Runs the scene on a machine that has these files in the folder c.
+fn with_files(files: [(Str, Str)], settings: [Str] = [], scene: fn()) {
+  scenarios.run(main, autostart: false, settings: settings, () => {
+    for (name, text) in files { write_file("c/{name}", text) }
+    scene()
+  })
 }
 
 test "check exits with 0 only if every message is valid" with scenarios {
-  with_catalog(() => {
-    expect run_command("check app")
+  with_files(valid_files, () => {
+    expect run_command("check c")
       == CommandResult { stdout: "Checked 2 messages in en, ja: 2 valid, 0 with problems.\n" }
 
-    write_file("app/de.messages", "hello = Hallo, \{user:text}\nfiles[one] = \{n:int} Datei")
-    expect run_command("check app") == CommandResult {
+    write_file("c/de.messages", "hello = Hallo, \{user:text}\nfiles[one] = \{n:int} Datei")
+    expect run_command("check c") == CommandResult {
       exit_code: 1,
       stdout: """
         de.messages:2: files: missing form [other], needed for a count of 0
@@ -45,9 +46,9 @@ test "check exits with 0 only if every message is valid" with scenarios {
 }
 
 test "--source chooses the source" with scenarios {
-  with_catalog(() => {
-    expect run_command("check app --source ja").stdout.starts_with("Checked 2 messages in ja, en:")
-    expect run_command("check app --source fr") == CommandResult {
+  with_files(valid_files, () => {
+    expect run_command("check c --source ja").stdout.starts_with("Checked 2 messages in ja, en:")
+    expect run_command("check c --source fr") == CommandResult {
       exit_code: 2,
       stderr: "fr.messages: the source's file is missing; --source names another\n",
     }
@@ -55,43 +56,36 @@ test "--source chooses the source" with scenarios {
 }
 
 test "a mistyped command line can't pass for a valid catalog" with scenarios {
-  with_catalog(() => {
-    result = run_command(each("", "check", "chek app", "check app app", "check app --source"))
+  with_files(valid_files, () => {
+    result = run_command(each("", "check", "chek c", "check c c", "check c --source"))
     expect result.exit_code == 2 and result.stdout == "" and result.stderr != ""
   })
 }
 
 test "nothing is called valid if a file can't be read or understood" with scenarios {
-  with_catalog(() => {
+  with_files(valid_files, () => {
     expect run_command("check gone")
       == CommandResult { exit_code: 2, stderr: "msgcheck: \"gone\": no such file or folder\n" }
 
-    write_file("app/de.messages", "hello")
-    expect run_command("check app")
+    write_file("c/de.messages", "hello")
+    expect run_command("check c")
       == CommandResult { exit_code: 2, stderr: "de.messages:1: expected KEY = TEXT\n" }
 
-    write_file("app/fr.messages/inner", "")
-    result = run_command("check app")
+    write_file("c/fr.messages/inner", "")
+    result = run_command("check c")
     expect result.exit_code == 2 and result.stdout == ""
-    expect result.stderr.contains("app/fr.messages")
+    expect result.stderr.contains("c/fr.messages")
   })
 }
 
 test "messages can't go unchecked because their lines end in CR alone" with scenarios {
-  with_catalog(() => {
-    write_file("app/en.messages", each("# Greetings\rhello = Hi\r", "hello = Hi\rbye = Bye\r"))
-    write_file("app/ja.messages", "")
-    expect run_command("check app") == CommandResult {
+  with_files(valid_files, () => {
+    write_file("c/en.messages", each("# Greetings\rhello = Hi\r", "hello = Hi\rbye = Bye\r"))
+    write_file("c/ja.messages", "")
+    expect run_command("check c") == CommandResult {
       exit_code: 2,
       stderr: "en.messages:1: this line has a CR inside it; end each line with LF or CR LF\n",
     }
-  })
-}
-
-fn with_files(files: [(Str, Str)], scene: fn()) {
-  scenarios.run(main, autostart: false, () => {
-    for (name, text) in files { write_file("c/{name}", text) }
-    scene()
   })
 }
 
@@ -169,8 +163,8 @@ test "browse gives no answer from when a file is misnamed until it's a backup" w
 }
 
 test "browse answers each line of a pipe, until :quit or the end" with scenarios {
-  with_catalog(() => {
-    expect run_command("browse app", input: each("fls\n1", "fls\r\n1\r\n:quit\r\nhello\r\n"))
+  with_files(valid_files, () => {
+    expect run_command("browse c", input: each("fls\n1", "fls\r\n1\r\n:quit\r\nhello\r\n"))
       == CommandResult {
         stdout: """
              1  files  \{n:int} files
@@ -189,24 +183,24 @@ test "browse answers each line of a pipe, until :quit or the end" with scenarios
 }
 
 test "browse goes on after a line that isn't UTF-8" with scenarios {
-  with_catalog(() => {
-    expect run_command("browse app", input: concat([[u8(0xff)], "\n:check\n"])).stdout
+  with_files(valid_files, () => {
+    expect run_command("browse c", input: concat([[u8(0xff)], "\n:check\n"])).stdout
       == "No message matches.\nChecked 2 messages in en, ja: 2 valid, 0 with problems.\n"
   })
 }
 
 test "browse follows edits, and gives no answer while a file is broken" with scenarios {
-  with_catalog(() => {
-    process = start_command("browse app")
+  with_files(valid_files, () => {
+    process = start_command("browse c")
     process.type_text(":check\n")
     first = "Checked 2 messages in en, ja: 2 valid, 0 with problems.\n"
     expect becomes_true(1s, () => process.stdout() == first)
 
-    write_file("app/ja.messages", "hello")
+    write_file("c/ja.messages", "hello")
     process.type_text(":check\n")
     expect becomes_true(1s, () => process.stderr() == "ja.messages:1: expected KEY = TEXT\n")
 
-    write_file("app/ja.messages", `hello = {user:text}`)
+    write_file("c/ja.messages", `hello = {user:text}`)
     process.type_text(":check\n")
     process.close_input()
     expect process.wait_for_exit(1s) == 0
@@ -219,27 +213,27 @@ test "browse follows edits, and gives no answer while a file is broken" with sce
 
 test "browse sees locales come and go, keeps its source, and survives a failed read"
     with scenarios {
-  with_catalog(() => {
-    process = start_command("browse app --source ja")
+  with_files(valid_files, () => {
+    process = start_command("browse c --source ja")
     var printed = ""
 
-    write_file("app/de.messages", `hello = Hallo, {user:text}`)
+    write_file("c/de.messages", `hello = Hallo, {user:text}`)
     printed.add("de.messages: files: not translated\n")
     printed.add("Checked 2 messages in ja, de, en: 1 valid, 1 with problems.\n")
     process.type_text(":check\n")
     expect becomes_true(1s, () => process.stdout() == printed)
 
-    remove_file("app/de.messages")
+    remove_file("c/de.messages")
     printed.add("Checked 2 messages in ja, en: 2 valid, 0 with problems.\n")
     process.type_text(":check\n")
     expect becomes_true(1s, () => process.stdout() == printed)
 
-    write_file("app/fr.messages/inner", "")
+    write_file("c/fr.messages/inner", "")
     process.type_text("hello\n")
     process.close_input()
     expect process.wait_for_exit(1s) == 0
     expect process.stdout() == printed
-    expect process.stderr().contains("app/fr.messages")
+    expect process.stderr().contains("c/fr.messages")
   })
 }
 
@@ -256,8 +250,8 @@ fn press(process: HostProcess, keys: Str, expected: Str) {
 }
 
 test "a terminal has completion and history, and Ctrl-C only drops the line" with scenarios {
-  with_catalog(() => {
-    process = start_command("browse app", has_terminal: true)
+  with_files(valid_files, () => {
+    process = start_command("browse c", has_terminal: true)
     press(process, "", "2 messages in en, ja. Type a few words to search, or :help.\n>")
     press(process, "he\t", "> hello")
     press(process, "\r", "Valid in every locale.\n>")
@@ -272,12 +266,12 @@ test "a terminal has completion and history, and Ctrl-C only drops the line" wit
 }
 
 test "a key is taken just as it's typed, at a terminal or from a pipe" with scenarios {
-  files = [("app/en.messages", "café.ok = Lower\nCafé.OK = Upper".bytes)]
+  files = [("en.messages", "café.ok = Lower\nCafé.OK = Upper")]
   shown = "Café.OK\n  en  Upper\nValid in every locale.\n"
-  scenarios.run(main, autostart: false, files: files, () => {
-    expect run_command("browse app", input: "Café.OK\n").stdout == shown
+  with_files(files, () => {
+    expect run_command("browse c", input: "Café.OK\n").stdout == shown
 
-    process = start_command("browse app", has_terminal: true)
+    process = start_command("browse c", has_terminal: true)
     press(process, "", ">")
     press(process, "Café.OK\r", shown + ">")
     process.type_text("\u{4}")
@@ -286,8 +280,8 @@ test "a key is taken just as it's typed, at a terminal or from a pipe" with scen
 }
 
 test "Tab after a space starts a new word" with scenarios {
-  scenarios.run(main, autostart: false, files: [("app/en.messages", "hello = Hi")], () => {
-    process = start_command("browse app", has_terminal: true)
+  with_files([("en.messages", "hello = Hi")], () => {
+    process = start_command("browse c", has_terminal: true)
     press(process, "", ">")
     gap = each(" ", "\u{3000}")
     press(process, ":find{gap}\t", "> :find{gap}hello")
@@ -297,9 +291,8 @@ test "Tab after a space starts a new word" with scenarios {
 }
 
 test "a terminal that's too simple for the editor still has a prompt" with scenarios {
-  files = [("app/en.messages", english.bytes)]
-  scenarios.run(main, autostart: false, settings: ["TERM=dumb"], files: files, () => {
-    process = start_command("browse app", has_terminal: true)
+  with_files([("en.messages", english)], settings: ["TERM=dumb"], () => {
+    process = start_command("browse c", has_terminal: true)
     press(process, "", "2 messages in en. Type a few words to search, or :help.\n>")
     press(process, "hello\r", "Valid in every locale.\n>")
     process.type_text(":quit\r")
@@ -861,31 +854,35 @@ test "merge prints no results if the file can't be written" with scenarios {
   })
 }
 
-fn with_two_sheets(scene: fn()) {
-  with_files([("en.messages", "a = A\nb = B\nc = C"), ("de.messages", "a =\n# Alt\n")], () => {
-    write_file("one.txt", "@worksheet de\na = Eins\nb = Eins")
-    write_file("two.txt", "@worksheet de\na = Zwei\nc = Zwei")
-    scene()
-  })
+const unfinished_files = [("en.messages", "a = A\nb = B\nc = C"), ("de.messages", "a =\n# Alt\n")]
+
+fn write_two_sheets() {
+  write_file("one.txt", "@worksheet de\na = Eins\nb = Eins")
+  write_file("two.txt", "@worksheet de\na = Zwei\nc = Zwei")
 }
 
 // With no reads the files are compared, and `todo` shows that a leftover draft does no harm. A
 // second run that takes nothing doesn't touch the disk, so it can't make the first one's work last.
 test "a merge that's interrupted leaves the file wholly old or wholly new" with scenarios {
   reads: List<Text> = if each(false, true) { ["todo c de"] } else { [] }
-  with_two_sheets(() => {
+  with_files(unfinished_files, () => {
+    write_two_sheets()
     scenarios.check_all_or_nothing("merge c one.txt", reads: reads, second_run_lasts: false)
   })
 }
 
 test "two merges at once both count, and neither alters what the other has done" with scenarios {
-  with_two_sheets(() => scenarios.check_concurrent("merge c one.txt", "merge c two.txt"))
+  with_files(unfinished_files, () => {
+    write_two_sheets()
+    scenarios.check_concurrent("merge c one.txt", "merge c two.txt")
+  })
 }
 
 // An editor takes no turn, so its save is lost if it comes during the five quick calls that
 // `replace_if_unchanged` makes from its last look at the file to its rename.
 test "a message that's finished in an editor during a merge is kept" with scenarios {
-  with_two_sheets(() => {
+  with_files(unfinished_files, () => {
+    write_two_sheets()
     var outcomes = List<(Int, Text?)>()
     loop {
       write_file("c/de.messages", "a =")
