@@ -47,6 +47,65 @@ test "browse goes on after a line that isn't UTF-8" with scenarios {
   })
 }
 
+test ":rules shows each locale's rule, whether it's built in or its own" with scenarios {
+  files = [
+    ("en.messages", "a = A\n"),
+    ("fr.messages", "@plural one: n = 0, 1\na = A\n"),
+    ("pt-BR.messages", "a = A\n"),
+    ("pt-PT.messages", "a = A\n"),
+    ("sr@latin.messages", "a = A\n"),
+    ("tlh.messages", "a = A\n@plural few: n % 100 = 7..9 and n != 7\n"),
+  ]
+  with_files(files, () => {
+    expect run_command("browse c", input: ":rules\n:chek\n\n:check\n:quit\na\n") == CommandResult {
+      stdout: """
+          en        one (1), other (0)
+          fr        one (0), other (2)
+          pt-BR     one (0), many (1000000), other (2)
+          pt-PT     one (1), many (1000000), other (0)
+          sr@latin  one (1), few (2), other (0)
+          tlh       few (8), other (0)
+        There's no command :chek. Try :help.
+        Checked 1 message in en, fr, pt-BR, pt-PT, sr@latin, tlh: 1 valid, 0 with problems.
+
+        """,
+    }
+  })
+}
+
+test "a failed search keeps the list, and a message shows where it's missing" with scenarios {
+  files = [
+    ("en.messages", "gone = Error 404\nsave = Save\n"),
+    ("de.messages", "gone = Fehler 404\nold.key = Alt\n"),
+  ]
+  with_files(files, () => {
+    expect run_command("browse c", input: "404\nzzz\n1\n:find save\n1\nold\n1\n") == CommandResult {
+      stdout: """
+           1  gone  Error 404
+        Type a number to see that message.
+        No message matches.
+        gone
+          en  Error 404
+          de  Fehler 404
+        Valid in every locale.
+           1  save  Save
+        Type a number to see that message.
+        save
+          en  Save
+          de  (missing)
+        de.messages: save: not translated
+           1  old.key  (not in the source)
+        Type a number to see that message.
+        old.key
+          en  (missing)
+          de  Alt
+        de.messages:2: old.key: the source has no such message
+
+        """,
+    }
+  })
+}
+
 test "a message whose whole text is typed comes first, however many others match" with scenarios {
   verbs = ["copy", "move", "open", "read", "save", "send", "sync", "lock", "load", "list"]
   original = verbs.map(verb => "settings.{verb} = Could not {verb} the file\n").join("")

@@ -29,6 +29,39 @@ test "--source chooses the source" with scenarios {
   })
 }
 
+test "a placeholder's name has to match exactly, but its spaces, order and repeats don't matter"
+    with scenarios {
+  original = """
+    a = \{who:text} sent \{n:int}
+    b = Hello \{who:text}
+    c = Use \{\{braces}} and %s
+    d = Total: \{sum:money}
+    e = Open
+
+    """
+  german = """
+    a = \{n:int} von \{ who : text }, ja \{n:int}
+    b = Hallo \{Who:text}
+    c = Klammern
+    d = Summe: \{sum}
+    e = Öffnen }
+
+    """
+  with_files([("en.messages", original), ("de.messages", german)], () => {
+    expect run_command("check c") == CommandResult {
+      exit_code: 1,
+      stdout: """
+        de.messages:2: b: missing placeholder \{who:text}
+        de.messages:2: b: extra placeholder \{Who:text}
+        de.messages:4: d: \{sum} should be \{name:type}
+        de.messages:5: e: a } closes nothing; write }} for a brace
+        Checked 5 messages in en, de: 2 valid, 3 with problems.
+
+        """,
+    }
+  })
+}
+
 test "a text of only isolates is empty" with scenarios {
   with_files([("en.messages", "a = Save"), ("he.messages", "a = \u{2067}\u{2069}")], () => {
     expect run_command("check c") == CommandResult {
@@ -64,6 +97,16 @@ test "messages can't go unchecked because their lines end in CR alone" with scen
     expect run_command("check c") == CommandResult {
       exit_code: 2,
       stderr: "en.messages:1: this line has a CR inside it; end each line with LF or CR LF\n",
+    }
+  })
+}
+
+test "a rule that gives a count two categories is refused, with that count" with scenarios {
+  russian = "a = А\n@plural one: n % 10 = 1; many: n = 11..19\n"
+  with_files([("en.messages", "a = A\n"), ("ru.messages", russian)], () => {
+    expect run_command("check c") == CommandResult {
+      exit_code: 2,
+      stderr: "ru.messages:2: bad plural rule: 11 would be both one and many\n",
     }
   })
 }

@@ -275,6 +275,99 @@ test "merge refuses each message whose texts have changed since the sheet was pr
   )
 }
 
+test "right texts are refused if a # is left or they're out of date, and taken if typed by hand"
+    with scenarios {
+  original = """
+    f[one] = \{n:int} file
+    f[other] = \{n:int} files
+    a = Hello there
+    b = Yes
+    g = Bye
+    h = Help
+    d[one] = \{n:int} day
+    d[other] = \{n:int} days
+
+    """
+  russian = """
+    f[one] = \{n:int} файл
+    f[few] = \{n:int} файла
+    f[many] = \{n:int} файлов
+    f[other] = \{n:int} файла
+    a = Привет
+    a[one] = Привет
+    b = Да
+    b[one] = Да
+    g = Пока
+    g[one] = Пока
+    d[one] = \{n:int} день
+    d[few] = \{n:int} дня
+    d[many] = \{n:int} дней
+
+    """
+  sheet = """
+    @worksheet ru
+
+    # en [one] \{n:int} file
+    # en [other] \{n:int} files
+    # ru [one] \{n:int} файл
+    # ru [few] \{n:int} файла
+    # ru [many] \{n:int} файлов
+    # ru [other] \{n:int} файла
+    # ru.messages:4: f: extra form [other], which no count uses
+    # These are right already. Remove each # to drop the extra forms.
+    f[one] = \{n:int} файл
+    f[few] = \{n:int} файла
+    #f[many] = \{n:int} файлов
+
+    # en Hello
+    # ru Привет
+    # ru [one] Привет
+    # ru.messages:6: a: extra form [one], as the source isn't plural
+    # These are right already. Remove each # to drop the extra forms.
+    a = Привет
+
+    # en Yes
+    # ru Да
+    # ru [one] Да
+    # ru.messages:8: b: extra form [one], as the source isn't plural
+    # These are right already. Remove each # to drop the extra forms.
+    #b = Да
+    h = Справка
+
+    g = Пока
+    d[many] = \{n:int} дней
+    d[one] = \{n:int} день
+    d[few] = \{n:int} дня
+
+    """
+  with_files([("en.messages", original), ("ru.messages", russian)], () => {
+    write_file("w.txt", sheet)
+    expect run_command("merge c w.txt") == CommandResult {
+      exit_code: 1,
+      stdout: """
+        w.txt:11: f: missing form [many], needed for a count of 0
+        w.txt:20: a: changed since this sheet was printed
+        w.txt:28: h: changed since this sheet was printed
+        ru: 1 taken, 3 refused, 1 skipped.
+
+        """,
+    }
+
+    expect read_file("c/ru.messages") == russian.replace("g[one] = Пока\n", "")
+    expect run_command("check c") == CommandResult {
+      exit_code: 1,
+      stdout: """
+        ru.messages:4: f: extra form [other], which no count uses
+        ru.messages:6: a: extra form [one], as the source isn't plural
+        ru.messages:8: b: extra form [one], as the source isn't plural
+        ru.messages: h: not translated
+        Checked 6 messages in en, ru: 2 valid, 4 with problems.
+
+        """,
+    }
+  })
+}
+
 test "a sheet that was printed for another source is out of date" with scenarios {
   files = [("en.messages", "a = Hello"), ("de.messages", `a = Hallo {n:text}`), ("fr.messages", "")]
   with_files(files, () => {
@@ -305,6 +398,15 @@ test "nothing is taken from a sheet that can't be read or understood" with scena
     expect run_command("merge c fixed.txt")
       == CommandResult { stdout: "ja: 2 taken, 0 refused, 0 skipped.\n" }
     expect read_file("c/ja.messages") == "a = ア\nb = イ\n"
+  })
+}
+
+test "nothing is taken from a sheet that has a rule" with scenarios {
+  with_files([("en.messages", "a = Save\n"), ("de.messages", "")], () => {
+    write_file("w.txt", "@worksheet de\na = Speichern\n@plural other\n")
+    expect run_command("merge c w.txt")
+      == CommandResult { exit_code: 2, stderr: "w.txt:3: a worksheet may have no @plural line\n" }
+    expect read_file("c/de.messages") == ""
   })
 }
 

@@ -45,6 +45,23 @@ test "todo prints a block for each message that the locale needs" with scenarios
   })
 }
 
+test "with nothing to do, todo prints just the heading" with scenarios {
+  files = [
+    ("en.messages", "a = Save\nn[other] = \{n:int} files\n"),
+    ("ja.messages", "a = 保存\nold = 古い\n"),
+  ]
+  with_files(files, () => {
+    expect run_command("todo c ja") == CommandResult {
+      stdout: """
+        @worksheet ja
+        # 0 to do, 1 done, 1 waiting for the source
+        # Forms: other (0)
+
+        """,
+    }
+  })
+}
+
 test "todo takes another source, and shows its texts as browse does" with scenarios {
   german = """
     cats[one] = \u{2068}\{n:int}\u{2069} Katze
