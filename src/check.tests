@@ -1,4 +1,4 @@
-import ./samples { catalog_of }
+import ./samples { Label, catalog_of }
 
 const count = Placeholder { name: "n", type_name: "int" }
 
@@ -58,14 +58,6 @@ table Language | forms: Str {
   en           | "[one] [other]"
   ja           | "[other]"
   ru           | "[one] [few] [many]"
-}
-
-table Label | text: Str {
-  plain     | ""
-  one       | "[one]"
-  few       | "[few]"
-  many      | "[many]"
-  other     | "[other]"
 }
 
 table Wording | text: Str          | signature: Str? {

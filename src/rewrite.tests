@@ -1,15 +1,15 @@
 import ./plural { Category }
-import ./samples { Entry, Wording, catalog_of, lines_of, polish_of }
+import ./samples { Entry, Wording, catalog_of, lines_of, polish_of, with_translation }
 import ./translations
 import ./worksheet
 
 const english = "a = A\nb = B\nn[one] = N\nn[other] = Ns"
 
 fn merged(file: Str, lines: Str) -> Text {
-  catalog = catalog_of([("en", english), ("de", file)])
-  german = translations.find(catalog, "de")
-  judged = verdicts.judge_all(german, locales.parse_sheet("@worksheet de\n{lines}"))
-  with_taken(file, german.locale, judged).utf8_lossy()
+  sheet = locales.parse_sheet("@worksheet de\n{lines}")
+  with_translation(english, "de", file, german => {
+    with_taken(file, german.locale, verdicts.judge_all(german, sheet)).utf8_lossy()
+  })
 }
 
 test "a message replaces all of its old lines, where the first was" {

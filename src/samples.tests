@@ -1,4 +1,6 @@
+// Catalogs and messages that several modules' tests share.
 import ./catalogs { Catalog, File }
+import ./translations { Translation }
 
 // Takes each locale's name, and the text of its file.
 pub fn files_of(texts: [(Str, Str)]) -> List<File> {
@@ -9,6 +11,17 @@ pub fn files_of(texts: [(Str, Str)]) -> List<File> {
 }
 
 pub fn catalog_of(texts: [(Str, Str)]) -> Catalog { catalogs.parse(files_of(texts), "en") }
+
+// Takes the English text, and a locale's name and text. A Translation borrows from its catalog, so
+// it's lent to a closure.
+pub fn with_translation<T: Owned>(
+  original: Str,
+  name: Str,
+  translated: Str,
+  use: fn(Translation) -> T,
+) -> T {
+  use(translations.find(catalog_of([("en", original), (name, translated)]), name))
+}
 
 // In Polish, `open` is done, `days` is waiting, `old` isn't in the source, and the rest are to do.
 pub const source_file = """

@@ -1,9 +1,10 @@
-import ./samples { catalog_of }
+import ./samples { with_translation }
+
+const english = "n[one] = N\nn[other] = Ns\na = A"
 
 // Returns the texts for [one], [few] and [many], or for the one plain line.
 fn texts_for(key: Str, translated: Str) -> List<Text> {
-  catalog = catalog_of([("en", "n[one] = N\nn[other] = Ns\na = A"), ("pl", translated)])
-  lines(translations.find(catalog, "pl"), key).map(line => line.text)
+  with_translation(english, "pl", translated, polish => lines(polish, key)).map(line => line.text)
 }
 
 test "each text goes to its own form, even if it has a problem" {

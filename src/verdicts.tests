@@ -1,11 +1,12 @@
 import ./report
-import ./samples { Entry, catalog_of, english_of, polish_file, polish_of, source_file }
+import ./samples {
+  Entry, catalog_of, english_of, polish_file, polish_of, source_file, with_translation,
+}
 import ./worksheet
 
 fn results(translated: Str, lines: Str) -> List<Text> {
-  catalog = catalog_of([("en", source_file), ("pl", translated)])
-  judged =
-    judge_all(translations.find(catalog, "pl"), locales.parse_sheet("@worksheet pl\n{lines}"))
+  sheet = locales.parse_sheet("@worksheet pl\n{lines}")
+  judged = with_translation(source_file, "pl", translated, polish => judge_all(polish, sheet))
   report.merge_results("w.txt", "pl", judged).lines().map(line => "{line}")
 }
 

@@ -1,8 +1,7 @@
-import ./samples { catalog_of }
+import ./samples { with_translation }
 
 fn lines_for(name: Str, original: Str, translated: Str) -> List<Text> {
-  catalog = catalog_of([("en", original), (name, translated)])
-  write(translations.find(catalog, name)).split('\n').map(line => "{line}")
+  with_translation(original, name, translated, write).split('\n').map(line => "{line}")
 }
 
 expect lines_for("ja", "a = A", "a = あ\nold = x")
