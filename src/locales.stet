@@ -9,6 +9,7 @@ import ./known_rules
 import ./placeholders
 import ./plural { Category, Rule }
 import ./rule_syntax
+import ./text_file { Line, lines_of }
 import ./visibility { hidden_in, hides_nothing }
 
 // One line of a message. It has no category unless it's a plural form.
@@ -40,10 +41,6 @@ pub spec fn is_as_written(messages: Map<Text, List<Form>>) -> Bool {
   every _, forms in messages {
     forms.size > 0 and every form in forms { form.placeholders == placeholders.find(form.text) }
   }
-}
-
-spec fn lines_of(contents: [u8]) -> [[u8]] {
-  (contents.strip_prefix("\u{feff}") else contents).parts('\n')
 }
 
 // The line isn't blank, a comment or a rule.
@@ -80,17 +77,15 @@ pub fn parse(name: Str, contents: [u8]) -> Locale fails BadFile {
   // A catalog is only refused for its mistakes, so without one this locale would just be left out.
   claim if fails BadFile { mistakes } { not mistakes.is_empty() }
 
-  var draft = Draft {}, mistakes = List<Mistake>(), line = 0
+  var draft = Draft {}, mistakes = List<Mistake>()
   spec lines = lines_of(contents)
-  for bytes in (contents.strip_prefix("\u{feff}") else contents).split('\n') {
-    invariant 0 <= line <= lines.size and _rest.remaining() == lines[line..]
-    invariant not mistakes.is_empty() or every at in 0..line {
+  for done, Line { number: line, bytes } in text_file.lines(contents) {
+    invariant not mistakes.is_empty() or every at in 0..done {
       if is_entry(lines[at]) { has_line(draft.messages, at + 1) }
     }
 
-    invariant not mistakes.is_empty() or every at in 0..line { not lines[at].trim().has('\r') }
+    invariant not mistakes.is_empty() or every at in 0..done { not lines[at].trim().has('\r') }
 
-    line += 1
     draft.add_line(bytes, line) catch e { mistakes.push(Mistake { line, reason: e.reason }) }
   }
 
@@ -155,18 +150,16 @@ pub fn parse_sheet(contents: [u8]) -> Sheet fails BadFile {
     }
   }
 
-  var locale = "", draft = Draft { is_sheet: true }, mistakes = List<Mistake>(), line = 0
+  var locale = "", draft = Draft { is_sheet: true }, mistakes = List<Mistake>()
   var comments = Map<Int, Text>()
   spec lines = lines_of(contents)
-  for bytes in (contents.strip_prefix("\u{feff}") else contents).split('\n') {
-    invariant 0 <= line <= lines.size and _rest.remaining() == lines[line..]
-    invariant not mistakes.is_empty() or every at in 1..line {
+  for done, Line { number: line, bytes } in text_file.lines(contents) {
+    invariant not mistakes.is_empty() or every at in 1..done {
       if is_entry(lines[at]) { has_line(draft.messages, at + 1) }
     }
 
-    invariant not mistakes.is_empty() or are_comments_of(comments, lines[..line])
+    invariant not mistakes.is_empty() or are_comments_of(comments, lines[..done])
 
-    line += 1
     {
       if line == 1 { locale = parse_heading(bytes) } else { draft.add_line(bytes, line) }
       if bytes.trim().starts_with("#") { comments[line] = line_text(bytes) }

@@ -91,11 +91,11 @@ table Gap | text: Str {
   mixed   | " \t "
 }
 
-type Line = entry(Name, Category?, Text, Gap) | comment(Text, Gap) | blank(Gap)
+type Written = entry(Name, Category?, Text, Gap) | comment(Text, Gap) | blank(Gap)
 
 fn one_line(text: Str) -> Text { text.replace("\n", " ").replace("\r", " ").trim() }
 
-test "a file reads back as it was written" (lines: List<Line>, is_from_windows: Bool) {
+test "a file reads back as it was written" (lines: List<Written>, is_from_windows: Bool) {
   var written = List<Text>(), expected = Map<Text, List<Form>>()
   for at, line in lines {
     match line {

@@ -1,11 +1,12 @@
 // Puts the messages that were taken into a locale's file, and leaves the rest of it as it is.
 import ./locales { Locale, label_of }
+import ./text_file { Line }
 import ./verdicts { Judged }
 
 // `locale` is what `contents` was read as, so it knows the lines that each message has there.
 pub fn with_taken(contents: [u8], locale: Locale, messages: [Judged]) -> List<u8> {
-  body = contents.strip_prefix("\u{feff}") else contents
-  ending = line_ending(body)
+  old_lines = text_file.lines(contents)
+  ending = line_ending(old_lines)
 
   var replacements = Map<Int, Text>(), added = ""
   for message in messages {
@@ -20,14 +21,16 @@ pub fn with_taken(contents: [u8], locale: Locale, messages: [Judged]) -> List<u8
     }
   }
 
-  var output = copy contents[..contents.size - body.size], number = 0
-  for line in body.split_inclusive('\n') {
-    number += 1
-    if replacements.get(number) is some(replacement) {
+  var output = copy text_file.mark(contents)
+  for line in old_lines {
+    if replacements.get(line.number) is some(replacement) {
       output.extend(replacement)
-    } else {
-      output.extend(line)
-      if not line.ends_with("\n") { output.extend(ending) }
+    } else if line.number < old_lines.size {
+      output.extend(line.bytes)
+      output.push('\n')
+    } else if not line.bytes.is_empty() {
+      output.extend(line.bytes)
+      output.extend(ending)
     }
   }
 
@@ -35,6 +38,6 @@ pub fn with_taken(contents: [u8], locale: Locale, messages: [Judged]) -> List<u8
   output
 }
 
-fn line_ending(body: [u8]) -> Text {
-  if body.cut('\n') is (first, some(_)) and first.ends_with("\r") { "\r\n" } else { "\n" }
+fn line_ending(lines: [Line]) -> Text {
+  if lines is [first, _, ..] and first.bytes.ends_with("\r") { "\r\n" } else { "\n" }
 }
