@@ -1,5 +1,6 @@
 // A catalog is the same messages in several locales, with a file for each.
 import ./locales { Locale }
+import ./text_file
 
 const extension = ".messages"
 
@@ -42,19 +43,11 @@ pub fn proper_name(name: Str, names: [Text]) -> Text? {
   if is_locale_file(name) or not (try name.bytes.first()).is_letter() { return none }
 
   end = try name.bytes.lower_ascii().find_bytes(extension)
-  proper = place(name[..end], none)
+  proper = file_name(name[..end])
   if names.has(proper) { none } else { proper }
 }
 
-// Names a locale's file, or a line of it, in the way that editors understand.
-pub fn place(locale: Str, line: Int?) -> Text {
-  if line is some(number) { "{locale}{extension}:{number}" } else { "{locale}{extension}" }
-}
-
-// The same for any other file.
-pub fn place_in(file: Str, line: Int?) -> Text {
-  if line is some(number) { "{file}:{number}" } else { file }
-}
+pub fn file_name(locale: Str) -> Text { "{locale}{extension}" }
 
 // For claims: the locale that a file holds, or none if it isn't understood.
 fn locale_in(file: File) -> Locale? {
@@ -78,13 +71,13 @@ pub spec fn is_read_from(catalog: Catalog, files: [File], source: Str) -> Bool {
 pub fn parse(files: [File], source: Str) -> Catalog fails BadCatalog {
   claim if succeeds { is_read_from(result, files, source) }
   claim succeeds
-    == ((any file in files { file.name == place(source, none) })
+    == ((any file in files { file.name == file_name(source) })
       and every file in files { locale_in(file) is not none })
   claim if fails BadCatalog { mistakes } { not mistakes.is_empty() }
 
   var parsed = List<Locale>(), mistakes = List<Text>()
-  if not files.any(file => file.name == place(source, none)) {
-    mistakes.push("{place(source, none)}: the source's file is missing; --source names another")
+  if not files.any(file => file.name == file_name(source)) {
+    mistakes.push("{file_name(source)}: the source's file is missing; --source names another")
   }
 
   for at, file in files {
@@ -96,7 +89,7 @@ pub fn parse(files: [File], source: Str) -> Catalog fails BadCatalog {
     }
 
     invariant if mistakes.is_empty()
-        and any done in files[..at] { done.name == place(source, none) } {
+        and any done in files[..at] { done.name == file_name(source) } {
       parsed.size > 0 and parsed[0].name == source
     }
 
@@ -117,7 +110,7 @@ pub fn parse(files: [File], source: Str) -> Catalog fails BadCatalog {
     name = file.name.trim_suffix(extension)
     locale = locales.parse(name, contents) catch e {
       for mistake in e.mistakes {
-        mistakes.push("{place(name, mistake.line)}: {mistake.reason}")
+        mistakes.push("{text_file.place(file_name(name), mistake.line)}: {mistake.reason}")
       }
 
       continue

@@ -5,6 +5,7 @@ import ./folder
 import ./locales { Sheet }
 import ./report
 import ./rewrite
+import ./text_file
 import ./translations
 import ./verdicts { Judged }
 
@@ -51,7 +52,7 @@ fn read_sheet(path: Path) -> Sheet {
   locales.parse_sheet(contents) catch e {
     fail BadCatalog {
       mistakes: e.mistakes.map(
-        mistake => "{catalogs.place_in(path.display(), mistake.line)}: {mistake.reason}"
+        mistake => "{text_file.place(path.display(), mistake.line)}: {mistake.reason}"
       ),
     }
   }
@@ -62,7 +63,7 @@ fn attempt(path: Path, source: Str, sheet: Sheet) -> List<Judged>? {
   // What's saved reads back as the locale that was there, with only messages to do made right.
   claim before folder.replace_file(to, name, before, after) {
     to == path
-      and name == catalogs.place(sheet.locale, none)
+      and name == catalogs.file_name(sheet.locale)
       and last folder.read_files(from) returned files
       and from == path
       and (any file in files {
@@ -94,7 +95,7 @@ fn attempt(path: Path, source: Str, sheet: Sheet) -> List<Judged>? {
   files = folder.read_files(path)
   catalog = catalogs.parse(files, source)
   translation = translations.find(catalog, sheet.locale)
-  name = catalogs.place(sheet.locale, none)
+  name = catalogs.file_name(sheet.locale)
   if folder.is_link(path, name) {
     fail BadCatalog {
       mistakes: ["{name}: this is a link, which merge won't change; put the file itself here"],

@@ -4,6 +4,7 @@ import ./catalogs { BadCatalog, Catalog }
 import ./check { Finding, Problem, are_findings, is_valid }
 import ./form_check
 import ./placeholder_check
+import ./text_file { place }
 import ./verdicts { Judged, Refusal }
 
 // How a truthful summary ends.
@@ -65,11 +66,19 @@ pub fn problem_lines(key: Str, problems: [Problem]) -> Text {
   lines
 }
 
-fn problem_line(key: Str, problem: Problem) -> Text {
+// How the line for each of a locale's problems starts, with or without a line number.
+pub fn problem_start(locale: Str) -> Text { "{catalogs.file_name(locale)}:" }
+
+pub fn problem_line(key: Str, problem: Problem) -> Text {
+  spec file_name = catalogs.file_name(problem.locale)
   claim ends_in_problem(result.bytes)
 
+  // A merge knows the comments that `todo` printed by this. Otherwise no sheet would be out of
+  // date.
+  claim if safe(file_name) == file_name { result.starts_with(problem_start(problem.locale)) }
+
   (number, words) = describe(problem.fault)
-  "{safe(catalogs.place(problem.locale, number))}: {safe(key)}: {safe(words)}\n"
+  "{place(safe(catalogs.file_name(problem.locale)), number)}: {safe(key)}: {safe(words)}\n"
 }
 
 // Returns the lines of each refusal, and then a summary.
@@ -78,7 +87,8 @@ pub fn merge_results(sheet_name: Str, locale: Str, messages: [Judged]) -> Text {
   for message in messages {
     :refused(refusal) = message.verdict else continue
     for (number, words) in describe_refusal(refusal) {
-      output.add(line("{sheet_name}:{number else message.forms[0].line}: {message.key}: {words}"))
+      at = place(sheet_name, number else message.forms[0].line)
+      output.add(line("{at}: {message.key}: {words}"))
     }
   }
 

@@ -36,3 +36,8 @@ pub fn lines(contents: [u8]) -> List<Line> {
 
   numbered
 }
+
+// Names a file, or a line of it, in the way that editors understand.
+pub fn place(file_name: Str, line: Int?) -> Text {
+  if line is some(number) { "{file_name}:{number}" } else { file_name }
+}

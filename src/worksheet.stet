@@ -45,7 +45,7 @@ fn block(translation: Translation, key: Str) -> Text {
   for fault in translation.faults(key, locale.forms(key)) {
     invariant lines.ends_with("\n")
 
-    lines.add("# " + report.problem_lines(key, [Problem { locale: locale.name, fault }]))
+    lines.add("# " + report.problem_line(key, Problem { locale: locale.name, fault }))
   }
 
   // A merge would take these, and a sheet that's left as printed must change nothing.
@@ -87,4 +87,6 @@ fn texts(locale: locales.Locale, key: Str) -> List<Text> {
 }
 
 // How the comment for each of the locale's problems starts. Every block has at least one.
-pub fn problem_start(translation: Translation) -> Text { "# {translation.locale.name}.messages:" }
+pub fn problem_start(translation: Translation) -> Text {
+  "# " + report.problem_start(translation.locale.name)
+}
