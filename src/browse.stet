@@ -5,9 +5,9 @@ import terminal
 import unicode
 import extra/prompt
 import extra/term_ui
-import ./catalogs { BadCatalog }
+import ./catalogs
+import ./failures
 import ./folder
-import ./report
 import ./session { Session }
 
 const prompt_label = "> "
@@ -93,14 +93,6 @@ fn respond(edit current: Session, path: Path, typed: Str) {
 
   claim io.write_stdout called or io.print_error called
 
-  current.refresh(folder.read_files(path)) catch e {
-    match e {
-      BadCatalog(bad) => io.print_error(report.mistakes(bad).trim_end())
-      io.Error(error) => io.print_error("msgcheck: {error}")
-    }
-
-    return
-  }
-
+  _ = failures.or_explain(() => current.refresh(folder.read_files(path))) else return
   io.write_stdout(current.answer(typed))
 }

@@ -1,6 +1,6 @@
 // A catalog is the same messages in several locales, with a file for each.
+import ./failures { BadInput }
 import ./locales { Locale }
-import ./text_file
 
 const extension = ".messages"
 
@@ -11,9 +11,6 @@ pub type Contents = bytes(List<u8>) | misnamed(proper_name: Text) | outside_link
 
 // The source comes first.
 pub data Catalog { locales: List<Locale> } where locales.size > 0
-
-// Each mistake is a line for the user, which says where it is.
-pub data BadCatalog { mistakes: List<Text> }
 
 // Hidden files are left out, since editors keep their locks and drafts in them.
 pub fn is_locale_file(name: Str) -> Bool {
@@ -68,12 +65,12 @@ pub spec fn is_read_from(catalog: Catalog, files: [File], source: Str) -> Bool {
 }
 
 // Fails unless every file is understood, since a locale that was left out couldn't be checked.
-pub fn parse(files: [File], source: Str) -> Catalog fails BadCatalog {
+pub fn parse(files: [File], source: Str) -> Catalog fails BadInput {
   claim if succeeds { is_read_from(result, files, source) }
   claim succeeds
     == ((any file in files { file.name == file_name(source) })
       and every file in files { locale_in(file) is not none })
-  claim if fails BadCatalog { mistakes } { not mistakes.is_empty() }
+  claim if fails BadInput { mistakes } { not mistakes.is_empty() }
 
   var parsed = List<Locale>(), mistakes = List<Text>()
   if not files.any(file => file.name == file_name(source)) {
@@ -109,17 +106,14 @@ pub fn parse(files: [File], source: Str) -> Catalog fails BadCatalog {
 
     name = file.name.trim_suffix(extension)
     locale = locales.parse(name, contents) catch e {
-      for mistake in e.mistakes {
-        mistakes.push("{text_file.place(file_name(name), mistake.line)}: {mistake.reason}")
-      }
-
+      mistakes.append(e.mistakes_in(file_name(name)))
       continue
     }
 
     if name == source { parsed.insert(0, locale) } else { parsed.push(locale) }
   }
 
-  if not mistakes.is_empty() { fail BadCatalog { mistakes } }
+  if not mistakes.is_empty() { fail BadInput { mistakes } }
   Catalog { locales: parsed }
 }
 

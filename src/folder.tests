@@ -1,13 +1,14 @@
 import file_details
 import system { FakeDisk }
+import ./failures
 import ./report
 
 with Fs, Disk, FileInfo, FileControl = FakeDisk.new()
 
 // Returns what's said of the folder: its mistakes, or else what it holds.
 fn verdict(folder: Path) -> Text {
-  report.contents(catalogs.parse(read_files(folder), "en")) catch catalogs.BadCatalog(bad) {
-    report.mistakes(bad)
+  report.contents(catalogs.parse(read_files(folder), "en")) catch failures.BadInput(bad) {
+    bad.lines()
   }
 }
 

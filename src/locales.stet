@@ -5,6 +5,7 @@
 //     app.title = Photo Album
 //     inbox.unread[one] = {count:int} unread message
 //     inbox.unread[other] = {count:int} unread messages
+import ./failures { BadFile, Mistake }
 import ./known_rules
 import ./placeholders
 import ./plural { Category, Rule }
@@ -17,10 +18,6 @@ pub data Form { category: Category?, text: Text, placeholders: placeholders.Read
 
 // A message's forms are kept as they were written, even if one is repeated, for the check to judge.
 pub data Locale { name: Text, rule: Rule, messages: Map<Text, List<Form>> }
-
-// `line` is none if the mistake is about the whole file.
-pub data Mistake { line: Int?, reason: Text }
-pub data BadFile { mistakes: List<Mistake> }
 
 data BadLine { reason: Text }
 

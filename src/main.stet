@@ -6,8 +6,9 @@ import io
 import screen_io
 import terminal
 import ./browse
-import ./catalogs { BadCatalog, Catalog }
+import ./catalogs { Catalog }
 import ./check
+import ./failures
 import ./folder
 import ./merge
 import ./report
@@ -145,12 +146,5 @@ fn main() -> u8 {
   }
 
   options = cli.read<Options>("msgcheck") catch e { return cli.report(e) }
-  run(options) catch e {
-    match e {
-      BadCatalog(bad) => io.print_error(report.mistakes(bad).trim_end())
-      else => io.print_error("msgcheck: {e}")
-    }
-
-    2
-  }
+  failures.or_explain(() => run(options)) else 2
 }

@@ -1,11 +1,11 @@
 // Merges a sheet into its locale's file.
 import io
-import ./catalogs { BadCatalog, File }
+import ./catalogs { File }
+import ./failures { BadInput }
 import ./folder
 import ./locales { Sheet }
 import ./report
 import ./rewrite
-import ./text_file
 import ./translations
 import ./verdicts { Judged }
 
@@ -50,11 +50,7 @@ fn read_sheet(path: Path) -> Sheet {
 
   contents = io.read(path)
   locales.parse_sheet(contents) catch e {
-    fail BadCatalog {
-      mistakes: e.mistakes.map(
-        mistake => "{text_file.place(path.display(), mistake.line)}: {mistake.reason}"
-      ),
-    }
+    fail BadInput { mistakes: e.mistakes_in(path.display()) }
   }
 }
 
@@ -97,7 +93,7 @@ fn attempt(path: Path, source: Str, sheet: Sheet) -> List<Judged>? {
   translation = translations.find(catalog, sheet.locale)
   name = catalogs.file_name(sheet.locale)
   if folder.is_link(path, name) {
-    fail BadCatalog {
+    fail BadInput {
       mistakes: ["{name}: this is a link, which merge won't change; put the file itself here"],
     }
   }

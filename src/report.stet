@@ -1,6 +1,6 @@
 // Puts the results of a check or a merge into words.
 import printf
-import ./catalogs { BadCatalog, Catalog }
+import ./catalogs { Catalog }
 import ./check { Finding, Problem, are_findings, is_valid }
 import ./form_check
 import ./placeholder_check
@@ -41,8 +41,6 @@ pub fn contents(catalog: Catalog) -> Text {
   names = catalog.locales.map(locale => locale.name).join(", ")
   "{catalog.keys().size.with_noun("message", "messages")} in {names}"
 }
-
-pub fn mistakes(bad: BadCatalog) -> Text { bad.mistakes.map(mistake => line(mistake)).join("") }
 
 // Catalogs come from other people, so nothing in them may act on the terminal.
 pub fn safe(text: Str) -> Text { printf.replace_control_chars(text) }

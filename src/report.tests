@@ -58,7 +58,3 @@ test "a file's name can't add a line of its own" {
     "Checked 1 message in en, {shown}: 0 valid, 1 with problems.",
   ]
 }
-
-test "every mistake is listed, each on one line" {
-  expect mistakes(BadCatalog { mistakes: ["a\nb", "\u{1b}c"] }) == "a\u{fffd}b\n\u{fffd}c\n"
-}

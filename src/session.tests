@@ -1,3 +1,4 @@
+import ./failures { BadInput }
 import ./samples { files_of }
 
 fn session_of(english: Str) -> Session { Session(files_of([("en", english)]), "en") }
@@ -74,8 +75,8 @@ test "a pick keeps its meaning when the files change" {
 
 test "a broken file is refused each time, until it's mended" {
   var session = session_of("a = A")
-  expect session.refresh(files_of([("en", "a")])) fails catalogs.BadCatalog { .. }
-  expect session.refresh(files_of([("en", "a")])) fails catalogs.BadCatalog { .. }
+  expect session.refresh(files_of([("en", "a")])) fails BadInput { .. }
+  expect session.refresh(files_of([("en", "a")])) fails BadInput { .. }
   session.refresh(files_of([("en", "a = B")]))
   expect session.answer("a") == shown("a", "B")
 }

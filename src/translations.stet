@@ -1,6 +1,7 @@
 // One locale beside its source, and how far along each of its messages is.
-import ./catalogs { BadCatalog, Catalog }
+import ./catalogs { Catalog }
 import ./check { Fault, passes_both }
+import ./failures { BadInput }
 import ./locales { Form, Locale }
 
 pub data Translation { source: read Locale, locale: read Locale }
@@ -8,7 +9,7 @@ pub data Translation { source: read Locale, locale: read Locale }
 // A message is waiting while the source has a problem with it.
 pub type Status = waiting | to_do | done
 
-pub fn find(catalog: Catalog, name: Str) -> Translation fails BadCatalog {
+pub fn find(catalog: Catalog, name: Str) -> Translation fails BadInput {
   from catalog
   claim succeeds == any locale in catalog.locales[1..] { locale.name == name }
   claim if succeeds {
@@ -18,7 +19,7 @@ pub fn find(catalog: Catalog, name: Str) -> Translation fails BadCatalog {
   }
 
   locale = catalog.locales[1..].first_where(other => other.name == name)
-    else fail BadCatalog { mistakes: ["{name}: not a translation in this catalog"] }
+    else fail BadInput { mistakes: ["{name}: not a translation in this catalog"] }
 
   Translation { source: catalog.source(), locale }
 }
