@@ -1,7 +1,8 @@
 // Decides whether a message is valid, by putting it through both checks in every locale.
 import ./catalogs { Catalog }
 import ./form_check { Change, asks_for, has_right_forms, is_needed }
-import ./locales { Form, Locale }
+import ./forms { Form }
+import ./locales { Locale }
 import ./placeholder_check { agree }
 import ./placeholders { Placeholder }
 import ./plural { Category, Count, Rule, assigns }

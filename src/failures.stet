@@ -13,6 +13,11 @@ pub data BadFile { mistakes: List<Mistake> }
 // is a line for the user, which says where it is.
 pub data BadInput { mistakes: List<Text> }
 
+// Puts the mistakes in the order of their lines, and any about the whole file last.
+pub fn BadFile.new(mistakes: [Mistake]) -> BadFile {
+  BadFile { mistakes: mistakes.sorted_by(mistake => (mistake.line is none, mistake.line else 0)) }
+}
+
 // Returns the mistakes as a BadInput has them.
 pub fn BadFile.mistakes_in(self, file_name: Str) -> List<Text> {
   @mistakes.map(mistake => "{text_file.place(file_name, mistake.line)}: {mistake.reason}")

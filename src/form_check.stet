@@ -1,5 +1,5 @@
 // The first check: a message has exactly the forms that its language needs.
-import ./locales { Form }
+import ./forms { Form }
 import ./plural { Category, Count, Rule, assigns }
 import ./visibility { is_legible }
 

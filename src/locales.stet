@@ -1,54 +1,21 @@
-// One locale's messages, and the reader of its file:
-//
-//     # A comment
-//     @plural one: n = 1
-//     app.title = Photo Album
-//     inbox.unread[one] = {count:int} unread message
-//     inbox.unread[other] = {count:int} unread messages
+// One locale's messages and plural rule, and the reader of its file.
 import ./failures { BadFile, Mistake }
+import ./forms { Form }
 import ./known_rules
-import ./placeholders
-import ./plural { Category, Rule }
+import ./message_syntax { BadLine, RuleLine, has_line, is_as_written, is_entry }
+import ./plural { Rule }
 import ./rule_syntax
 import ./text_file { Line, lines_of }
-import ./visibility { hidden_in, hides_nothing }
-
-// One line of a message. It has no category unless it's a plural form.
-pub data Form { category: Category?, text: Text, placeholders: placeholders.Reading, line: Int }
+import ./visibility { hides_nothing }
 
 // A message's forms are kept as they were written, even if one is repeated, for the check to judge.
 pub data Locale { name: Text, rule: Rule, messages: Map<Text, List<Form>> }
-
-data BadLine { reason: Text }
 
 pub fn Locale.forms(self, key: Str) -> [Form] {
   from self
   claim if @messages.get(key) is some(written) { result == written } else { result.is_empty() }
 
   if @messages.get(key) is some(forms) { forms } else { [] }
-}
-
-// What comes before the = in a line.
-pub fn label_of(key: Str, category: Category?) -> Text {
-  if category is some(plural) { "{key}[{plural.name}]" } else { key }
-}
-
-// Each key has a form, and the placeholders that are kept beside a text are the ones found in it.
-pub spec fn is_as_written(messages: Map<Text, List<Form>>) -> Bool {
-  every _, forms in messages {
-    forms.size > 0 and every form in forms { form.placeholders == placeholders.find(form.text) }
-  }
-}
-
-// The line isn't blank, a comment or a rule.
-spec fn is_entry(line: [u8]) -> Bool {
-  line.trim().first() is some(first) and first is not '#' | '@'
-}
-
-spec fn has_line(messages: Map<Text, List<Form>>, line: Int) -> Bool {
-  any _, forms in messages {
-    any form in forms { form.line == line }
-  }
 }
 
 // Fails with all of the file's mistakes, so that they can be fixed together.
@@ -59,7 +26,13 @@ pub fn parse(name: Str, contents: [u8]) -> Locale fails BadFile {
   }
 
   // No line is passed over: each one is understood, and each entry is kept.
-  claim if succeeds { Draft.add_line never failed }
+  claim if succeeds {
+    message_syntax.Draft.add_line never failed
+      and rule_syntax.parse never failed
+      and last message_syntax.read returned reading
+      and reading.rule_lines.size <= 1
+  }
+
   claim if succeeds {
     every at, bytes in lines_of(contents) {
       if is_entry(bytes) { has_line(result.messages, at + 1) }
@@ -74,29 +47,30 @@ pub fn parse(name: Str, contents: [u8]) -> Locale fails BadFile {
   // A catalog is only refused for its mistakes, so without one this locale would just be left out.
   claim if fails BadFile { mistakes } { not mistakes.is_empty() }
 
-  var draft = Draft {}, mistakes = List<Mistake>()
-  spec lines = lines_of(contents)
-  for done, Line { number: line, bytes } in text_file.lines(contents) {
-    invariant not mistakes.is_empty() or every at in 0..done {
-      if is_entry(lines[at]) { has_line(draft.messages, at + 1) }
+  reading = message_syntax.read(text_file.lines(contents))
+  var mistakes = take reading.mistakes
+  for at, extra in reading.rule_lines {
+    if at > 0 {
+      mistakes.push(Mistake { line: extra.line, reason: "the file already has a @plural line" })
     }
-
-    invariant not mistakes.is_empty() or every at in 0..done { not lines[at].trim().has('\r') }
-
-    draft.add_line(bytes, line) catch e { mistakes.push(Mistake { line, reason: e.reason }) }
   }
 
-  rule = if draft.has_rule_line { take draft.rule } else { built_in_rule(name) }
-  if rule is none and not draft.has_rule_line {
-    reason = "no plural rule is built in for {name}; add a line such as \"@plural one: n = 1\""
-    mistakes.push(Mistake { line: none, reason })
+  rule = find_rule(name, reading.rule_lines) catch mistake { fail BadFile(mistakes + [mistake]) }
+  if not mistakes.is_empty() { fail BadFile(mistakes) }
+  Locale { name, rule, messages: take reading.messages }
+}
+
+// The file's own rule replaces the one that's built in.
+fn find_rule(name: Str, rule_lines: [RuleLine]) -> Rule fails Mistake {
+  if rule_lines.first() is some(own) {
+    return rule_syntax.parse(own.text) catch e {
+      fail Mistake { line: own.line, reason: "bad plural rule: {e.reason}" }
+    }
   }
 
-  if mistakes.is_empty() and take rule is some(sound) {
-    return Locale { name, rule: sound, messages: take draft.messages }
-  }
-
-  fail BadFile { mistakes }
+  reason = "no plural rule is built in for {name}; add a line such as \"@plural one: n = 1\""
+  built_in = known_rules.for_locale(name) else fail Mistake { line: none, reason }
+  rule_syntax.parse(built_in) catch e { panic("a built-in rule is wrong: {e.reason}") }
 }
 
 // A worksheet that has come back from the translator of this locale. Each comment is kept under
@@ -140,123 +114,56 @@ pub fn parse_sheet(contents: [u8]) -> Sheet fails BadFile {
   claim if succeeds { are_comments_of(result.comments, lines_of(contents)) }
 
   // No line is passed over: each one is understood, and each entry is kept.
-  claim if succeeds { Draft.add_line never failed }
+  claim if succeeds {
+    message_syntax.Draft.add_line never failed
+      and last message_syntax.read returned reading
+      and reading.rule_lines.is_empty()
+  }
+
   claim if succeeds {
     every at, bytes in lines_of(contents) {
       if at > 0 and is_entry(bytes) { has_line(result.messages, at + 1) }
     }
   }
 
-  var locale = "", draft = Draft { is_sheet: true }, mistakes = List<Mistake>()
+  lines = text_file.lines(contents)
+  reading = message_syntax.read(lines[1..])
+  var mistakes = take reading.mistakes
+  for rule in reading.rule_lines {
+    mistakes.push(Mistake { line: rule.line, reason: "a worksheet may have no @plural line" })
+  }
+
+  locale = parse_heading(lines[0].bytes) catch e {
+    fail BadFile(mistakes + [Mistake { line: lines[0].number, reason: e.reason }])
+  }
+
+  if not mistakes.is_empty() { fail BadFile(mistakes) }
+  Sheet { locale, messages: take reading.messages, comments: comments_in(lines) }
+}
+
+fn comments_in(lines: [Line]) -> Map<Int, Text> {
+  proved require every at, line in lines { line.number == at + 1 }
+  claim are_comments_of(result, lines.map(line => line.bytes))
+
   var comments = Map<Int, Text>()
-  spec lines = lines_of(contents)
-  for done, Line { number: line, bytes } in text_file.lines(contents) {
-    invariant not mistakes.is_empty() or every at in 1..done {
-      if is_entry(lines[at]) { has_line(draft.messages, at + 1) }
-    }
+  for at, line in lines {
+    invariant are_comments_of(comments, lines[..at].map(done => done.bytes))
 
-    invariant not mistakes.is_empty() or are_comments_of(comments, lines[..done])
-
-    {
-      if line == 1 { locale = parse_heading(bytes) } else { draft.add_line(bytes, line) }
-      if bytes.trim().starts_with("#") { comments[line] = line_text(bytes) }
-    } catch e {
-      mistakes.push(Mistake { line, reason: e.reason })
+    comment = line.bytes.trim()
+    if comment.starts_with("#") {
+      comments[line.number] = comment.utf8() else panic("every line has been read as UTF-8")
     }
   }
 
-  if not mistakes.is_empty() { fail BadFile { mistakes } }
-  Sheet { locale, messages: take draft.messages, comments }
+  comments
 }
 
 // A locale's name comes from a file's, so it may have spaces in it.
 fn parse_heading(bytes: [u8]) -> Text {
-  text = line_text(bytes)
+  text = message_syntax.line_text(bytes)
   if text.words().first() != "@worksheet" or text == "@worksheet" {
     fail BadLine { reason: "expected @worksheet LOCALE" }
   }
 
   text.trim_prefix("@worksheet").trim()
-}
-
-fn built_in_rule(locale: Str) -> Rule? {
-  rule_syntax.parse(try known_rules.for_locale(locale)) catch e {
-    panic("a built-in rule is wrong: {e.reason}")
-  }
-}
-
-// What has been read so far. After a bad @plural line, `has_rule_line` is set but `rule` isn't.
-type Draft {
-  is_sheet: Bool = false,
-  has_rule_line: Bool = false,
-  rule: Rule? = none,
-  messages: Map<Text, List<Form>> = Map(),
-}
-  claim is_as_written(@messages)
-  claim every key, _ in @messages { hides_nothing(key) }
-
-fn Draft.add_line(edit self, bytes: [u8], line: Int) {
-  claim if succeeds { not bytes.trim().has('\r') }
-  claim if succeeds and is_entry(bytes) { has_line(@messages, line) }
-  claim every earlier: Int {
-    if has_line(old @messages, earlier) { has_line(@messages, earlier) }
-  }
-
-  text = line_text(bytes)
-  if text.is_empty() or text.starts_with("#") { return }
-  if text.starts_with("@") { @add_rule(text) } else { @add_form(text, line) }
-}
-
-fn line_text(bytes: [u8]) -> Str {
-  if bytes.trim().has('\r') {
-    fail BadLine { reason: "this line has a CR inside it; end each line with LF or CR LF" }
-  }
-
-  bytes.trim().utf8() else fail BadLine { reason: "this line isn't UTF-8" }
-}
-
-fn Draft.add_rule(edit self, text: Str) {
-  if text.words().first() != "@plural" { fail BadLine { reason: "only @plural may start with @" } }
-  if @is_sheet {
-    fail BadLine { reason: "a worksheet may have no @plural line" }
-  }
-
-  if @has_rule_line {
-    fail BadLine { reason: "the file already has a @plural line" }
-  }
-
-  @has_rule_line = true
-  @rule = rule_syntax.parse(text.trim_prefix("@plural")) catch e {
-    fail BadLine { reason: "bad plural rule: {e.reason}" }
-  }
-}
-
-fn Draft.add_form(edit self, entry: Str, line: Int) {
-  (label, some(rest)) = entry.cut('=') else fail BadLine { reason: "expected KEY = TEXT" }
-  (key, suffix) = label.trim().cut('[')
-  if not is_key(key) {
-    fail BadLine { reason: "expected a key, with no spaces or brackets" }
-  }
-
-  if hidden_in(key) is some(code) {
-    fail BadLine { reason: "the key has an invisible character, {code}" }
-  }
-
-  category: Category? = if suffix is some(bracketed) { parse_category(bracketed) } else { none }
-  text = rest.trim()
-  form = Form { category, text, placeholders: placeholders.find(text), line }
-  @messages.get_or_insert(key, []).push(form)
-}
-
-fn is_key(key: Str) -> Bool {
-  not key.is_empty() and not key.chars.any(c => c == ']' or c.is_space())
-}
-
-// Reads what follows the opening bracket.
-fn parse_category(text: Str) -> Category {
-  if text.strip_suffix("]") is some(name) and Category.from_name(name) is some(category) {
-    return category
-  }
-
-  fail BadLine { reason: "expected [zero], [one], [two], [few], [many] or [other] after the key" }
 }

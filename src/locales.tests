@@ -1,3 +1,7 @@
+import ./forms { label_of }
+import ./placeholders
+import ./plural { Category }
+
 fn mistakes(name: Str, contents: [u8]) -> List<Text> {
   _ = parse(name, contents) catch e {
     return e.mistakes.map(m => if m.line is some(line) { "{line}: {m.reason}" } else { m.reason })
@@ -67,6 +71,19 @@ expect mistakes(each("en", "tlh"), "@plural one: n = 1; two: n = 1, 2")
 
 expect mistakes("tlh", "a = x")
   == ["no plural rule is built in for tlh; add a line such as \"@plural one: n = 1\""]
+
+test "mistakes in rules are listed in order among the others, and a missing rule comes last" {
+  expect mistakes("en", "@plural one: n = 1; two: n = 1\na\n@plural other\nb") == [
+    "1: bad plural rule: 1 would be both one and two",
+    "2: expected KEY = TEXT",
+    "3: the file already has a @plural line",
+    "4: expected KEY = TEXT",
+  ]
+  expect mistakes("tlh", "a") == [
+    "1: expected KEY = TEXT",
+    "no plural rule is built in for tlh; add a line such as \"@plural one: n = 1\"",
+  ]
+}
 
 test "a damaged file is read, or refused with a reason" (position: u16, new_byte: u8?) {
   var contents = copy "# é\n@plural one: n % 10 = 1, 3..4\na = \{x:int}\nb[one] = \{\{é".bytes

@@ -1,5 +1,6 @@
 // Puts the messages that were taken into a locale's file, and leaves the rest of it as it is.
-import ./locales { Locale, label_of }
+import ./forms { label_of }
+import ./locales { Locale }
 import ./text_file { Line }
 import ./verdicts { Judged }
 

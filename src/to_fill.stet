@@ -1,7 +1,7 @@
 // The lines that a worksheet gives a translator to fill, and the texts that they start with.
 import ./check
 import ./form_check { can_produce }
-import ./locales { Form }
+import ./forms { Form }
 import ./placeholders
 import ./plural { Category }
 import ./translations { Translation }

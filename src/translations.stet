@@ -2,7 +2,8 @@
 import ./catalogs { Catalog }
 import ./check { Fault, passes_both }
 import ./failures { BadInput }
-import ./locales { Form, Locale }
+import ./forms { Form }
+import ./locales { Locale }
 
 pub data Translation { source: read Locale, locale: read Locale }
 

@@ -1,6 +1,7 @@
 // Decides what becomes of each message in a sheet.
 import ./check { Fault }
-import ./locales { Form, Sheet }
+import ./forms { Form }
+import ./locales { Sheet }
 import ./placeholders
 import ./to_fill
 import ./translations { Translation }

@@ -212,7 +212,7 @@ fn edited(file: Str, edits: [Edit]) -> Text {
 fn texts_in(locale: locales.Locale, key: Str) -> List<Text> {
   locale.forms(key)
     .filter(form => is_legible(form.text))
-    .map(form => "{locales.label_of(key, form.category)} = {form.text}")
+    .map(form => "{forms.label_of(key, form.category)} = {form.text}")
 }
 
 test "an edit after printing is never merged over, and holds up no other message" (

@@ -2,7 +2,7 @@
 import unicode
 import ./catalogs { Catalog }
 import ./check { is_valid }
-import ./locales { Form }
+import ./forms { Form }
 import ./plural { Category, Rule }
 import ./report
 import ./visibility { is_embedding_or_isolate }

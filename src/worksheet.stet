@@ -1,5 +1,6 @@
 // Writes the sheet that a translator fills in.
 import ./check { Problem }
+import ./forms
 import ./locales
 import ./report
 import ./to_fill
@@ -69,11 +70,11 @@ fn entries(key: Str, lines: [to_fill.Line], is_commented_out: Bool) -> Text {
 fn entry(key: Str, line: to_fill.Line, is_commented_out: Bool) -> Text {
   claim result.bytes
     == (if is_commented_out { "#" } else { "" }).bytes
-      + locales.label_of(key, line.category).bytes
+      + forms.label_of(key, line.category).bytes
       + (if line.text.is_empty() { " =".bytes } else { " = ".bytes + line.text.bytes })
       + "\n".bytes
 
-  label = (if is_commented_out { "#" } else { "" }) + locales.label_of(key, line.category)
+  label = (if is_commented_out { "#" } else { "" }) + forms.label_of(key, line.category)
   if line.text.is_empty() { "{label} =\n" } else { "{label} = {line.text}\n" }
 }
 
