@@ -1,6 +1,6 @@
-import ./forms { label_of }
 import ./placeholders
 import ./plural { Category }
+import ./samples { Name, one_line }
 
 fn mistakes(name: Str, contents: [u8]) -> List<Text> {
   _ = parse(name, contents) catch e {
@@ -92,16 +92,6 @@ test "a damaged file is read, or refused with a reason" (position: u16, new_byte
   _ = parse("tlh", contents) catch e { expect not e.mistakes.is_empty() }
 }
 
-// Keys that a careless reader would mix up, or take for something else.
-table Name | key: Str {
-  lower    | "a.b"
-  capital  | "A.b"
-  dotted   | "a.b."
-  marked   | "a#@:"
-  number   | "1"
-  cyrillic | "ключ"
-}
-
 table Gap | text: Str {
   tight   | ""
   space   | " "
@@ -109,8 +99,6 @@ table Gap | text: Str {
 }
 
 type Written = entry(Name, Category?, Text, Gap) | comment(Text, Gap) | blank(Gap)
-
-fn one_line(text: Str) -> Text { text.replace("\n", " ").replace("\r", " ").trim() }
 
 test "a file reads back as it was written" (lines: List<Written>, is_from_windows: Bool) {
   var written = List<Text>(), expected = Map<Text, List<Form>>()
@@ -159,40 +147,4 @@ test "however its lines end, a file is refused or keeps every entry" (lines: Lis
 test "a backslash at the end of a text doesn't join it to the next line" {
   locale = parse("en", "a = x\\n \\\nb = y")
   expect locale.forms("a")[0].text == "x\\n \\" and locale.forms("b")[0].text == "y"
-}
-
-fn sheet_mistakes(contents: [u8]) -> List<Text> {
-  _ = parse_sheet(contents) catch e { return e.mistakes.map(m => "{m.line else 0}: {m.reason}") }
-  []
-}
-
-test "a sheet's first line names its locale" {
-  name = each("pl", "sr@latin", "pt_PT.UTF-8", "de copy")
-  heading = each("@worksheet {name}", "\u{feff}@worksheet {name}\r\n", " @worksheet\t {name} \n")
-  expect parse_sheet(heading).locale == name
-}
-
-test "no other first line will do" {
-  contents = each("", "@worksheet", "@worksheet \r\n", "@worksheetpl", "# @worksheet pl", "a = x")
-  expect sheet_mistakes(contents) == ["1: expected @worksheet LOCALE"]
-}
-
-expect sheet_mistakes("@worksheet pl\ra = x\r")
-  == ["1: this line has a CR inside it; end each line with LF or CR LF"]
-
-test "every bad line of a sheet is reported, and it may have no rule" {
-  expect sheet_mistakes("\n@worksheet pl\na x\n@plural other\nb = x\n@plural junk") == [
-    "1: expected @worksheet LOCALE",
-    "2: only @plural may start with @",
-    "3: expected KEY = TEXT",
-    "4: a worksheet may have no @plural line",
-    "6: a worksheet may have no @plural line",
-  ]
-}
-
-test "the rest of a sheet reads like a locale's file" (lines: List<(Name, Category?, Text)>) {
-  rest = lines
-    .map(((name, category, words)) => "\n{label_of(name.key, category)} = {one_line(words)}")
-    .join("")
-  expect parse_sheet("@worksheet en" + rest).messages == parse("en", "# en" + rest).messages
 }

@@ -3,9 +3,10 @@ import io
 import ./catalogs { File }
 import ./failures { BadInput }
 import ./folder
-import ./locales { Sheet }
+import ./locales
 import ./report
 import ./rewrite
+import ./sheets { Sheet }
 import ./translations
 import ./verdicts { Judged }
 
@@ -43,15 +44,11 @@ fn read_sheet(path: Path) -> Sheet {
   claim never uses files except [io.read]
   claim before io.read(from, _) { from == path }
   claim if succeeds {
-    last io.read returned bytes
-      and locales.parse_sheet(bytes) returns sheet
-      and identical(result, sheet)
+    last io.read returned bytes and sheets.parse(bytes) returns sheet and identical(result, sheet)
   }
 
   contents = io.read(path)
-  locales.parse_sheet(contents) catch e {
-    fail BadInput { mistakes: e.mistakes_in(path.display()) }
-  }
+  sheets.parse(contents) catch e { fail BadInput { mistakes: e.mistakes_in(path.display()) } }
 }
 
 // Returns none if someone else changed the file meanwhile, since the verdicts may no longer hold.

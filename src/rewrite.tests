@@ -1,12 +1,13 @@
 import ./plural { Category }
 import ./samples { Entry, Wording, catalog_of, lines_of, polish_of, with_translation }
+import ./sheets
 import ./translations
 import ./worksheet
 
 const english = "a = A\nb = B\nn[one] = N\nn[other] = Ns"
 
 fn merged(file: Str, lines: Str) -> Text {
-  sheet = locales.parse_sheet("@worksheet de\n{lines}")
+  sheet = sheets.parse("@worksheet de\n{lines}")
   with_translation(english, "de", file, german => {
     with_taken(file, german.locale, verdicts.judge_all(german, sheet)).utf8_lossy()
   })
@@ -65,7 +66,7 @@ test "a file is rewritten as the model does it" (file: List<Entry>, sheet: List<
   old_lines = ["a[two] = x"] + lines_of(file, [:one, :few])
   new_lines = lines_of(sheet, [:other, :one])
   contents = mark + old_lines.map(line => line + ending).join("")
-  judged = locales.parse_sheet("@worksheet de\n" + new_lines.join("\n")).messages
+  judged = sheets.parse("@worksheet de\n" + new_lines.join("\n")).messages
     .map((key, forms) => Judged { key, forms, verdict: :taken })
 
   expect with_taken(contents, locales.parse("de", contents), judged).utf8_lossy()
@@ -84,9 +85,9 @@ test "a carried-over text that's left alone is in the merged file exactly as it 
   expect not printed.contains("\u{1b}")
 
   filled = printed.replace("] =\n", "] = \{n:int} new\n")
-  judged = verdicts.judge_all(polish, locales.parse_sheet(filled))
+  judged = verdicts.judge_all(polish, sheets.parse(filled))
   after = locales.parse("pl", with_taken(file, polish.locale, judged))
-  for key, forms in locales.parse_sheet(printed).messages {
+  for key, forms in sheets.parse(printed).messages {
     for form in forms.filter(form => form.text != "") {
       expect texts_of(polish.locale, key, form.category) == [form.text]
       expect texts_of(after, key, form.category) == [form.text]

@@ -81,3 +81,15 @@ pub fn lines_of(entries: [Entry], labels: [Label]) -> List<Text> {
 pub fn english_of(entries: [Entry]) -> Text { lines_of(entries, [:one, :other]).join("\n") }
 
 pub fn polish_of(entries: [Entry]) -> Text { lines_of(entries, [:many, :one, :few]).join("\n") }
+
+// Keys that a careless reader would mix up, or take for something else.
+pub table Name | key: Str {
+  lower        | "a.b"
+  capital      | "A.b"
+  dotted       | "a.b."
+  marked       | "a#@:"
+  number       | "1"
+  cyrillic     | "ключ"
+}
+
+pub fn one_line(text: Str) -> Text { text.replace("\n", " ").replace("\r", " ").trim() }

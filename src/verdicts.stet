@@ -1,8 +1,8 @@
 // Decides what becomes of each message in a sheet.
 import ./check { Fault }
 import ./forms { Form }
-import ./locales { Sheet }
 import ./placeholders
+import ./sheets { Sheet }
 import ./to_fill
 import ./translations { Translation }
 import ./visibility { is_legible }

@@ -1,3 +1,4 @@
+import ./locales
 import ./report
 import ./samples {
   Entry, catalog_of, english_of, polish_file, polish_of, source_file, with_translation,
@@ -5,7 +6,7 @@ import ./samples {
 import ./worksheet
 
 fn results(translated: Str, lines: Str) -> List<Text> {
-  sheet = locales.parse_sheet("@worksheet pl\n{lines}")
+  sheet = sheets.parse("@worksheet pl\n{lines}")
   judged = with_translation(source_file, "pl", translated, polish => judge_all(polish, sheet))
   report.merge_results("w.txt", "pl", judged).lines().map(line => "{line}")
 }
@@ -173,7 +174,7 @@ test "a worksheet is all skipped as it's printed, and all taken once it's filled
   to_do = catalog.keys().filter(key => translation.status(key) == :to_do)
   printed = worksheet.write(translation)
 
-  unfilled = judge_all(translation, locales.parse_sheet(printed))
+  unfilled = judge_all(translation, sheets.parse(printed))
   expect unfilled.map(message => message.key)
     == to_do.filter(key => not has_only_extra_forms(translation, key))
   expect unfilled.all(message => message.verdict is :skipped)
@@ -186,7 +187,7 @@ test "a worksheet is all skipped as it's printed, and all taken once it's filled
     "{label}= {catalog.source().forms(label[..1])[0].text}{addition}"
   })
 
-  judged = judge_all(translation, locales.parse_sheet(filled.join("\n")))
+  judged = judge_all(translation, sheets.parse(filled.join("\n")))
   expect judged.map(message => message.key) == to_do
   expect judged.all(message => message.verdict is :taken)
 }
@@ -229,7 +230,7 @@ test "an edit after printing is never merged over, and holds up no other message
   (then, now) = (translations.find(printed_from, "pl"), translations.find(merged_into, "pl"))
 
   filling = each("", ` {n:int} new`)
-  sheet = locales.parse_sheet(worksheet.write(then).replace(" =\n", " ={filling}\n"))
+  sheet = sheets.parse(worksheet.write(then).replace(" =\n", " ={filling}\n"))
   at_once = judge_all(then, sheet)
   for at, message in judge_all(now, sheet) {
     key = message.key
