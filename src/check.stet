@@ -12,10 +12,10 @@ pub data Problem { locale: Text, fault: Fault }
 
 pub type Fault =
   | untranslated
-  | not_in_source(line: Int)
+  | not_in_source(line: Int?)
   | form(form_check.Fault)
-  | malformed(reason: Text, line: Int)
-  | placeholder(placeholder_check.Fault, line: Int)
+  | malformed(reason: Text, line: Int?)
+  | placeholder(placeholder_check.Fault, line: Int?)
 
 // What "valid" means. The source is one of the locales, so it has to pass too.
 pub spec fn is_valid(catalog: Catalog, key: Str) -> Bool {

@@ -4,12 +4,12 @@ import ./plural { Category, Count, Rule, assigns }
 import ./visibility { is_legible }
 
 pub type Fault =
-  | missing(Category, example: Count, line: Int)  // The rule gives `example` this category.
-  | never_used(Category, line: Int)  // The rule gives no count this category.
-  | not_plural(Category, line: Int)  // A plural form, where the source has a plain text
-  | not_plain(line: Int)  // A plain text, where the source has plural forms
-  | repeated(line: Int)
-  | blank(line: Int)
+  | missing(Category, example: Count, line: Int?)  // The rule gives `example` this category.
+  | never_used(Category, line: Int?)  // The rule gives no count this category.
+  | not_plural(Category, line: Int?)  // A plural form, where the source has a plain text
+  | not_plain(line: Int?)  // A plain text, where the source has plural forms
+  | repeated(line: Int?)
+  | blank(line: Int?)
 
 pub fn is_plural(source: [Form]) -> Bool {
   claim result == any form in source { form.category is not none }
@@ -95,7 +95,7 @@ pub fn faults(forms: [Form], rule: Rule, is_plural_message: Bool) -> List<Fault>
   found
 }
 
-fn missing_forms(forms: [Form], rule: Rule, line: Int) -> List<Fault> {
+fn missing_forms(forms: [Form], rule: Rule, line: Int?) -> List<Fault> {
   claim result.is_empty() == every category: Category {
     if can_produce(rule, category) {
       any form in forms { form.category == category }

@@ -113,9 +113,7 @@ fn Draft.add_form(edit self, entry: Str, line: Int) {
   }
 
   category: Category? = if suffix is some(bracketed) { parse_category(bracketed) } else { none }
-  text = rest.trim()
-  form = Form { category, text, placeholders: placeholders.find(text), line }
-  @messages.get_or_insert(key, []).push(form)
+  @messages.get_or_insert(key, []).push(Form(category, rest.trim(), line))
 }
 
 fn is_key(key: Str) -> Bool {

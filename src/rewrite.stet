@@ -1,5 +1,4 @@
 // Puts the messages that were taken into a locale's file, and leaves the rest of it as it is.
-import ./forms { label_of }
 import ./locales { Locale }
 import ./text_file { Line }
 import ./verdicts { Judged }
@@ -13,12 +12,12 @@ pub fn with_taken(contents: [u8], locale: Locale, messages: [Judged]) -> List<u8
   for message in messages {
     if message.verdict is not :taken { continue }
 
-    lines =
-      message.forms.map(form => "{label_of(message.key, form.category)} = {form.text}{ending}")
+    lines = message.forms.map(form => form.entry(message.key) + ending)
     replaced = locale.forms(message.key)
     if replaced.is_empty() { added.add(lines.join("")) }
     for at, form in replaced {
-      replacements[form.line] = if at == 0 { lines.join("") } else { "" }
+      number = form.line else panic("a locale's forms are on its file's lines")
+      replacements[number] = if at == 0 { lines.join("") } else { "" }
     }
   }
 

@@ -7,17 +7,17 @@ import ./text_file { Line, lines_of }
 // Each comment is kept under its line's number, without the spaces around it.
 pub data Sheet { locale: Text, messages: Map<Text, List<Form>>, comments: Map<Int, Text> }
 
-// The comment is in the unbroken run of them just above the line.
-pub spec fn Sheet.has_above(self, line: Int, comment: Str) -> Bool {
-  any at, text in @comments {
+// The comment is in the unbroken run of them just above the form's line.
+pub spec fn Sheet.has_above(self, form: Form, comment: Str) -> Bool {
+  form.line is some(line) and any at, text in @comments {
     text == comment and at < line and every between in at..line { @comments.has(between) }
   }
 }
 
-pub fn Sheet.comments_above(self, line: Int) -> Set<Text> {
-  claim every comment: Text { result.has(comment) == @has_above(line, comment) }
+pub fn Sheet.comments_above(self, form: Form) -> Set<Text> {
+  claim every comment: Text { result.has(comment) == @has_above(form, comment) }
 
-  var run = Set<Text>(), top = line
+  var run = Set<Text>(), top = form.line else panic("a sheet's forms are on its lines")
   while @comments.get(top - 1) is some(comment) {
     run.add(comment)
     top -= 1

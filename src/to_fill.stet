@@ -7,9 +7,6 @@ import ./plural { Category }
 import ./translations { Translation }
 import ./visibility { acts_on_terminal, is_legible }
 
-// A plain text has no category.
-pub data Line { category: Category?, text: Text }
-
 // The form is the only one of its kind, and its text isn't empty and is safe to print.
 spec fn can_carry(form: Form, present: [Form]) -> Bool {
   present.count(other => other.category == form.category) == 1
@@ -17,21 +14,21 @@ spec fn can_carry(form: Form, present: [Form]) -> Bool {
     and not acts_on_terminal(form.text)
 }
 
-spec fn starts_right(line: Line, present: [Form]) -> Bool {
-  if line.text.is_empty() {
-    every form in present {
-      form.category != line.category or not can_carry(form, present)
-    }
+spec fn starts_right(category: Category?, text: Str, present: [Form]) -> Bool {
+  if text.is_empty() {
+    every form in present { form.category != category or not can_carry(form, present) }
   } else {
     any form in present {
-      form.category == line.category and form.text == line.text and can_carry(form, present)
+      form.category == category and form.text == text and can_carry(form, present)
     }
   }
 }
 
-pub fn lines(translation: Translation, key: Str) -> List<Line> {
-  claim result.map(line => line.category) == forms_to_fill(translation, key)
-  claim every line in result { starts_right(line, translation.locale.forms(key)) }
+pub fn lines(translation: Translation, key: Str) -> List<Form> {
+  claim result.map(line => line.category) == categories_to_fill(translation, key)
+  claim every line in result {
+    starts_right(line.category, line.text, translation.locale.forms(key))
+  }
 
   // Whatever is carried over, it's never a choice between texts, or harmful to print.
   claim every line in result {
@@ -41,31 +38,30 @@ pub fn lines(translation: Translation, key: Str) -> List<Line> {
   }
 
   claim every line in result { not acts_on_terminal(line.text) }
+  claim every line in result { line.placeholders == placeholders.find(line.text) }
 
   present = translation.locale.forms(key)
-  forms_to_fill(translation, key)
-    .map(category => Line { category, text: carried_over(present, category) })
+  categories_to_fill(translation, key)
+    .map(category => Form(category, carried_over(present, category), line: none))
 }
 
 // The lines would be taken just as they start, since the message's only problems are extra forms.
 pub fn are_right(translation: Translation, key: Str) -> Bool {
-  claim if translation.is_ready(key) {
-    result == translation.accepts(key, as_forms(lines(translation, key)))
-  }
+  claim if translation.is_ready(key) { result == translation.accepts(key, lines(translation, key)) }
 
   // Otherwise no sheet passes with their texts, however it orders them.
   claim result or not translation.is_ready(key) or every forms: List<Form> {
     if has_texts_of(forms, lines(translation, key)) { not translation.accepts(key, forms) }
   }
 
-  printed = as_forms(lines(translation, key))
+  printed = lines(translation, key)
   proof same_texts_pass(translation, key, printed)
   translation.faults(key, printed).is_empty()
 }
 
 // The lines to fill always have the right forms, so only their texts can make them fail.
 proof fn same_texts_pass(translation: Translation, key: Str, printed: [Form]) {
-  require printed == as_forms(lines(translation, key))
+  require printed == lines(translation, key)
   claim every forms: List<Form> {
     if has_texts_of(forms, lines(translation, key)) and translation.accepts(key, forms) {
       translation.accepts(key, printed)
@@ -81,7 +77,7 @@ proof fn same_texts_pass(translation: Translation, key: Str, printed: [Form]) {
     prove every form in printed { is_legible(form.text) }
   }
 
-  spec wanted = forms_to_fill(translation, key)
+  spec wanted = categories_to_fill(translation, key)
   prove printed.size == wanted.size
     and every at in 0..printed.size { printed[at].category == wanted[at] }
   prove every category: Category {
@@ -89,7 +85,7 @@ proof fn same_texts_pass(translation: Translation, key: Str, printed: [Form]) {
   }
 }
 
-spec fn has_texts_of(forms: [Form], printed: [Line]) -> Bool {
+spec fn has_texts_of(forms: [Form], printed: [Form]) -> Bool {
   every line in printed {
     any form in forms {
       form.text == line.text and form.placeholders == placeholders.find(form.text)
@@ -97,17 +93,7 @@ spec fn has_texts_of(forms: [Form], printed: [Line]) -> Bool {
   }
 }
 
-// They aren't in a sheet yet, so they have no line numbers.
-fn as_forms(printed: [Line]) -> List<Form> {
-  printed.map(line => Form {
-    category: line.category,
-    text: line.text,
-    placeholders: placeholders.find(line.text),
-    line: 0,
-  })
-}
-
-fn forms_to_fill(translation: Translation, key: Str) -> List<Category?> {
+fn categories_to_fill(translation: Translation, key: Str) -> List<Category?> {
   claim result.all_distinct(category => category)
   claim if form_check.is_plural(translation.source.forms(key)) {
     not result.has(none) and every category: Category {
@@ -125,7 +111,7 @@ fn forms_to_fill(translation: Translation, key: Str) -> List<Category?> {
 
 // A text that can't be printed as it is stays behind, since an altered one could be merged back.
 fn carried_over(present: [Form], category: Category?) -> Text {
-  claim starts_right(Line { category, text: result }, present)
+  claim starts_right(category, result, present)
 
   [only] = present.filter(form => form.category == category) else return ""
   if is_legible(only.text) and not acts_on_terminal(only.text) { only.text } else { "" }

@@ -31,11 +31,10 @@ spec fn is_left_alone(translation: Translation, key: Str, forms: [Form]) -> Bool
 spec fn is_out_of_date(translation: Translation, sheet: Sheet, key: Str, forms: [Form]) -> Bool {
   forms.first() is some(first)
     and (any _, comment in sheet.comments {
-      sheet.has_above(first.line, comment)
-        and comment.starts_with(worksheet.problem_start(translation))
+      sheet.has_above(first, comment) and comment.starts_with(worksheet.problem_start(translation))
     })
     and any comment in worksheet.text_comments(translation, key) {
-      not sheet.has_above(first.line, comment)
+      not sheet.has_above(first, comment)
     }
 }
 
@@ -111,11 +110,11 @@ fn judge(translation: Translation, sheet: Sheet, key: Str, forms: [Form]) -> Ver
     :done => :refused(:already_done)
     :to_do => {
       faults = translation.faults(key, forms)
-      if not faults.is_empty() and is_untouched(to_fill.lines(translation, key), forms) {
+      if not faults.is_empty() and has_same_texts(to_fill.lines(translation, key), forms) {
         return :skipped
       }
 
-      if has_changed(translation, key, sheet.comments_above(forms[0].line)) {
+      if has_changed(translation, key, sheet.comments_above(forms[0])) {
         return :refused(:out_of_date)
       }
 
@@ -131,18 +130,11 @@ fn has_changed(translation: Translation, key: Str, comments: Set<Text>) -> Bool 
     and not worksheet.text_comments(translation, key).all(comment => comments.has(comment))
 }
 
-// The order doesn't matter. A message that's done repeats no form, so the sizes settle the rest.
-fn has_same_texts(done: [Form], forms: [Form]) -> Bool {
-  done.size == forms.size
-    and done.all(
-      kept => forms.any(form => form.category == kept.category and form.text == kept.text)
-    )
-}
-
-// The same for a message that's to do. A worksheet repeats no form either.
-fn is_untouched(printed: [to_fill.Line], forms: [Form]) -> Bool {
-  printed.size == forms.size
-    and printed.all(
-      line => forms.any(form => form.category == line.category and form.text == line.text)
+// The order doesn't matter. `expected` is a message that's done or its lines to fill, and neither
+// repeats a form, so the sizes settle the rest.
+fn has_same_texts(expected: [Form], forms: [Form]) -> Bool {
+  expected.size == forms.size
+    and expected.all(
+      wanted => forms.any(form => form.category == wanted.category and form.text == wanted.text)
     )
 }

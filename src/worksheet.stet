@@ -1,6 +1,6 @@
 // Writes the sheet that a translator fills in.
 import ./check { Problem }
-import ./forms
+import ./forms { Form }
 import ./locales
 import ./report
 import ./to_fill
@@ -58,7 +58,7 @@ fn block(translation: Translation, key: Str) -> Text {
   lines + entries(key, to_fill.lines(translation, key), is_commented_out: are_right)
 }
 
-fn entries(key: Str, lines: [to_fill.Line], is_commented_out: Bool) -> Text {
+fn entries(key: Str, lines: [Form], is_commented_out: Bool) -> Text {
   claim result.bytes == lines.flat_map(line => entry(key, line, is_commented_out).bytes)
 
   var output = ""
@@ -67,15 +67,15 @@ fn entries(key: Str, lines: [to_fill.Line], is_commented_out: Bool) -> Text {
 }
 
 // Unlike a comment's, this text goes back into the file, so it's printed just as it is.
-fn entry(key: Str, line: to_fill.Line, is_commented_out: Bool) -> Text {
+fn entry(key: Str, line: Form, is_commented_out: Bool) -> Text {
   claim result.bytes
     == (if is_commented_out { "#" } else { "" }).bytes
       + forms.label_of(key, line.category).bytes
       + (if line.text.is_empty() { " =".bytes } else { " = ".bytes + line.text.bytes })
       + "\n".bytes
 
-  label = (if is_commented_out { "#" } else { "" }) + forms.label_of(key, line.category)
-  if line.text.is_empty() { "{label} =\n" } else { "{label} = {line.text}\n" }
+  written = (if is_commented_out { "#" } else { "" }) + line.entry(key)
+  if line.text.is_empty() { written.trim_suffix(" ") + "\n" } else { written + "\n" }
 }
 
 // The comments that show a message's texts. A merge looks for them, to tell what has changed since.
