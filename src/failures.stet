@@ -1,6 +1,6 @@
 // Why a command can't go on, and how the user is told.
 import io
-import ./report
+import ./safe_text
 import ./text_file
 
 // `line` is none if the mistake is about the whole file.
@@ -23,7 +23,7 @@ pub fn BadFile.mistakes_in(self, file_name: Str) -> List<Text> {
   @mistakes.map(mistake => "{text_file.place(file_name, mistake.line)}: {mistake.reason}")
 }
 
-pub fn BadInput.lines(self) -> Text { @mistakes.map(mistake => report.line(mistake)).join("") }
+pub fn BadInput.lines(self) -> Text { @mistakes.map(mistake => safe_text.line(mistake)).join("") }
 
 // Does the work. If that fails, it says why on standard error and returns none.
 pub inline fn or_explain<T, E: Shown>(work: fn() -> T fails BadInput | E) -> T? {

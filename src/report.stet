@@ -1,9 +1,10 @@
-// Puts the results of a check or a merge into words.
-import printf
+// Puts problems, refusals and summaries into words. `check`, `browse` and a worksheet's comments
+// all use the same line for a problem.
 import ./catalogs { Catalog }
 import ./check { Finding, Problem, are_findings, is_valid }
 import ./form_check
 import ./placeholder_check
+import ./safe_text { marked }
 import ./text_file { place }
 import ./verdicts { Judged, Refusal }
 
@@ -25,7 +26,7 @@ pub fn check_results(catalog: Catalog, findings: [Finding]) -> Text {
   claim result.bytes
     == findings.flat_map(finding => problem_lines(finding.key, finding.problems).bytes)
       + "Checked ".bytes
-      + safe(contents(catalog)).bytes
+      + marked(contents(catalog)).bytes
       + tally(catalog)
 
   var output = ""
@@ -33,7 +34,7 @@ pub fn check_results(catalog: Catalog, findings: [Finding]) -> Text {
 
   valid = (catalog.keys().size - findings.size).with_commas()
   invalid = findings.size.with_commas()
-  output + "Checked {safe(contents(catalog))}: {valid} valid, {invalid} with problems.\n"
+  output + "Checked {marked(contents(catalog))}: {valid} valid, {invalid} with problems.\n"
 }
 
 // Names the locales, so that one whose file wasn't found is noticed.
@@ -41,11 +42,6 @@ pub fn contents(catalog: Catalog) -> Text {
   names = catalog.locales.map(locale => locale.name).join(", ")
   "{catalog.keys().size.with_noun("message", "messages")} in {names}"
 }
-
-// Catalogs come from other people, so nothing in them may act on the terminal.
-pub fn safe(text: Str) -> Text { printf.replace_control_chars(text) }
-
-pub fn line(text: Str) -> Text { safe(text) + "\n" }
 
 // The last line has a colon, which sets a problem apart from a verdict whatever a catalog holds.
 pub spec fn ends_in_problem(text: [u8]) -> Bool {
@@ -73,10 +69,10 @@ pub fn problem_line(key: Str, problem: Problem) -> Text {
 
   // A merge knows the comments that `todo` printed by this. Otherwise no sheet would be out of
   // date.
-  claim if safe(file_name) == file_name { result.starts_with(problem_start(problem.locale)) }
+  claim if marked(file_name) == file_name { result.starts_with(problem_start(problem.locale)) }
 
   (number, words) = describe(problem.fault)
-  "{place(safe(catalogs.file_name(problem.locale)), number)}: {safe(key)}: {safe(words)}\n"
+  "{place(marked(catalogs.file_name(problem.locale)), number)}: {marked(key)}: {marked(words)}\n"
 }
 
 // Returns the lines of each refusal, and then a summary.
@@ -86,14 +82,14 @@ pub fn merge_results(sheet_name: Str, locale: Str, messages: [Judged]) -> Text {
     :refused(refusal) = message.verdict else continue
     for (number, words) in describe_refusal(refusal) {
       at = place(sheet_name, number else message.forms[0].line)
-      output.add(line("{at}: {message.key}: {words}"))
+      output.add(safe_text.line("{at}: {message.key}: {words}"))
     }
   }
 
   taken = messages.count(message => message.verdict is :taken).with_commas()
   refused = messages.count(message => message.verdict is :refused(_)).with_commas()
   skipped = messages.count(message => message.verdict is :skipped).with_commas()
-  output + line("{locale}: {taken} taken, {refused} refused, {skipped} skipped.")
+  output + safe_text.line("{locale}: {taken} taken, {refused} refused, {skipped} skipped.")
 }
 
 // A reason with no line of its own is about the whole message.

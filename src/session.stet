@@ -3,6 +3,7 @@ import unicode
 import ./catalogs { Catalog, File, is_read_from }
 import ./check
 import ./report
+import ./safe_text
 import ./search
 import ./views
 
@@ -50,7 +51,7 @@ pub fn Session.refresh(edit self, take files: List<File>) {
 }
 
 pub fn Session.greeting(self) -> Text {
-  report.line("{report.contents(@catalog)}. Type a few words to search, or :help.")
+  safe_text.line("{report.contents(@catalog)}. Type a few words to search, or :help.")
 }
 
 // Returns the commands or keys that a word could become.
@@ -92,7 +93,7 @@ pub fn Session.answer(edit self, typed: Str) -> Text {
   [first, ..] = words else return ""
   if not first.starts_with(":") { return @answer_query(words.join(" ")) }
 
-  command = command_in(first) else return report.line("There's no command {first}. Try :help.")
+  command = command_in(first) else return safe_text.line("There's no command {first}. Try :help.")
   match command {
     :check => report.check_results(@catalog, check.findings(@catalog))
     :find => @list(words[1..].join(" "))
@@ -105,7 +106,7 @@ pub fn Session.answer(edit self, typed: Str) -> Text {
 fn Session.answer_query(edit self, query: Str) -> Text {
   if query.parse_digits(10) is some(number) and 1 <= number <= @listed.size {
     key = @listed[Int(number) - 1]
-    if not @index.has_key(key) { return report.line("{key} is no longer in the catalog.") }
+    if not @index.has_key(key) { return safe_text.line("{key} is no longer in the catalog.") }
     return views.message(@catalog, key)
   }
 
@@ -114,11 +115,11 @@ fn Session.answer_query(edit self, query: Str) -> Text {
 
 fn Session.list(edit self, fragments: Str) -> Text {
   // The numbers that can be picked are the ones that were last shown.
-  claim (@listed == old @listed and result == report.line("No message matches."))
+  claim (@listed == old @listed and result == safe_text.line("No message matches."))
     or result.starts_with(views.matches(@catalog, @listed))
 
   found = @index.find(fragments)
-  if found.is_empty() { return report.line("No message matches.") }
+  if found.is_empty() { return safe_text.line("No message matches.") }
 
   @listed = copy found.first_items(list_size)
   hint = if found.size > list_size {
@@ -127,7 +128,7 @@ fn Session.list(edit self, fragments: Str) -> Text {
     "Type a number to see that message."
   }
 
-  views.matches(@catalog, @listed) + report.line(hint)
+  views.matches(@catalog, @listed) + safe_text.line(hint)
 }
 
 fn help() -> Text {

@@ -4,8 +4,9 @@ import ./form_check { can_produce }
 import ./forms { Form }
 import ./placeholders
 import ./plural { Category }
+import ./safe_text { acts_on_terminal }
 import ./translations { Translation }
-import ./visibility { acts_on_terminal, is_legible }
+import ./visibility { is_legible }
 
 // The form is the only one of its kind, and its text isn't empty and is safe to print.
 spec fn can_carry(form: Form, present: [Form]) -> Bool {

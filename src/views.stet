@@ -1,22 +1,22 @@
-// What the prompt shows: a message, a list of matches, and the locales' rules.
-import unicode
+// Lays out what the prompt shows: a message, a list of matches, and the locales' rules. A
+// worksheet's comments show a form and a rule in the same way.
 import ./catalogs { Catalog }
 import ./check { is_valid }
 import ./forms { Form }
 import ./plural { Category, Rule }
 import ./report
-import ./visibility { is_embedding_or_isolate }
+import ./safe_text { aligned, readable }
 
 // The last line tells the translator that the message is valid.
 pub spec fn calls_valid(shown: [u8]) -> Bool { shown.ends_with("\nValid in every locale.\n") }
 
 // Shows a message in every locale, and then its problems.
 pub fn message(catalog: Catalog, key: Str) -> Text {
-  claim result.starts_with(report.line(key) + indented(form_rows(catalog, key)))
+  claim result.starts_with(safe_text.line(key) + aligned(form_rows(catalog, key)))
   claim calls_valid(result.bytes) == is_valid(catalog, key)
   claim result.ends_with(report.problem_lines(key, check.problems(catalog, key)))
 
-  shown = report.line(key) + indented(form_rows(catalog, key))
+  shown = safe_text.line(key) + aligned(form_rows(catalog, key))
   problems = check.problems(catalog, key)
   if problems.is_empty() { return shown + "Valid in every locale.\n" }
 
@@ -44,14 +44,10 @@ fn form_rows(catalog: Catalog, key: Str) -> List<List<Text>> {
   rows
 }
 
-fn labeled(form: Form) -> Text {
+// Shows a form's text after its category, if it has one.
+pub fn labeled(form: Form) -> Text {
   label = if form.category is some(category) { "[{category.name}] " } else { "" }
   label + readable(form.text)
-}
-
-// A form by itself, as a message's table shows it.
-pub fn form_cell(form: Form) -> Text {
-  unicode.format_table([[labeled(form)]], []).trim_suffix("\n")
 }
 
 proof fn problem_is_no_verdict(text: [u8]) {
@@ -71,26 +67,14 @@ pub fn matches(catalog: Catalog, keys: [Text]) -> Text {
     rows.push(["{at + 1}".pad_start(2), key, readable(preview)])
   }
 
-  indented(rows)
+  aligned(rows)
 }
 
 // Shows the forms that each locale needs, each with a count that uses it.
 pub fn rules(catalog: Catalog) -> Text {
-  indented(catalog.locales.map(locale => [locale.name, needed_forms(locale.rule)]))
+  aligned(catalog.locales.map(locale => [locale.name, needed_forms(locale.rule)]))
 }
 
 pub fn needed_forms(rule: Rule) -> Text {
   Category.all.filter_map(category => "{category.name} ({try rule.example(category)})").join(", ")
-}
-
-// The table would mark embeddings and isolates as damage.
-fn readable(text: Str) -> Text {
-  Text.from_chars(text.char_list().filter(c => not is_embedding_or_isolate(c)))
-}
-
-// The table replaces control characters, as `report.line` does.
-fn indented(rows: [List<Text>]) -> Text {
-  claim result.is_empty() or result.ends_with("\n")
-
-  unicode.format_table(rows, []).lines().map(row => "  {row}\n").join("")
 }

@@ -85,10 +85,3 @@ test "a problem's line still marks an isolate" {
   expect message(catalog, "a")
     == "a\n  en  \{n}\nen.messages:1: a: \{\u{fffd}n} should be \{name:type}\n"
 }
-
-test "a character acts on the terminal just if a table replaces it" {
-  for code in 0..0x2100 {
-    text = "<{Char.of(u32(code)) else panic("the surrogates come later")}>"
-    expect visibility.acts_on_terminal(text) == indented([[readable(text)]]).contains("\u{fffd}")
-  }
-}

@@ -1,4 +1,5 @@
-// Which characters a person can see. Editors and input methods add the others unasked.
+// Tells whether a text is empty to a reader, and whether a name hides a character. Editors and
+// input methods add invisible ones unasked.
 import unicode
 
 // A control character, a direction mark, a zero-width space or the like.
@@ -20,19 +21,4 @@ pub fn hidden_in(name: Str) -> Text? {
 
   hidden = try name.char_list().first_where(c => is_invisible(c))
   "U+{Int(hidden).hex(4).upper_ascii()}"
-}
-
-// Translators put these around a placeholder on purpose.
-pub fn is_embedding_or_isolate(c: Char) -> Bool {
-  c is '\u{202a}'..='\u{202c}' | '\u{2066}'..='\u{2069}'
-}
-
-fn is_direction_mark(c: Char) -> Bool { c is '\u{61c}' | '\u{200e}' | '\u{200f}' }
-
-// The text has a control character or a direction override. The other direction controls only
-// order their own line, and correct Arabic and Hebrew need them.
-pub fn acts_on_terminal(text: Str) -> Bool {
-  text.chars.any(
-    c => c.is_unsafe_to_print() and not is_direction_mark(c) and not is_embedding_or_isolate(c)
-  )
 }

@@ -3,6 +3,7 @@ import ./check { Problem }
 import ./forms { Form }
 import ./locales
 import ./report
+import ./safe_text
 import ./to_fill
 import ./translations { Translation }
 import ./views
@@ -13,7 +14,7 @@ pub fn write(translation: Translation) -> Text {
   to_do = keys_to_do(translation)
   done = translation.source.messages.count((key, _) => translation.status(key) == :done)
   waiting = translation.source.messages.size - to_do.size - done
-  report.line("@worksheet {translation.locale.name}")
+  safe_text.line("@worksheet {translation.locale.name}")
     + "# {to_do.size.with_commas()} to do, {done.with_commas()} done, "
     + "{waiting.with_commas()} waiting for the source\n"
     + "# Forms: {views.needed_forms(translation.locale.rule)}\n"
@@ -83,8 +84,10 @@ pub fn text_comments(translation: Translation, key: Str) -> List<Text> {
   texts(translation.source, key) + texts(translation.locale, key)
 }
 
+// A text is shown as `browse` shows it, and is safe already. `marked` is for the locale's name.
 fn texts(locale: locales.Locale, key: Str) -> List<Text> {
-  locale.forms(key).map(form => report.safe("# {locale.name} {views.form_cell(form)}".trim_end()))
+  locale.forms(key)
+    .map(form => safe_text.marked("# {locale.name} {views.labeled(form)}".trim_end()))
 }
 
 // How the comment for each of the locale's problems starts. Every block has at least one.
