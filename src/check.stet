@@ -1,12 +1,13 @@
-// Decides whether a message is valid, by putting it through both checks in every locale.
+// Finds what's wrong with each message, by putting it through both checks in every locale. The code
+// comes first, then the terms that its claims use, and last the lemmas.
 import ./catalogs { Catalog }
 import ./form_check { Change, asks_for, has_right_forms, is_needed }
 import ./forms { Form }
 import ./locales { Locale }
 import ./placeholder_check { agree }
 import ./placeholders { Placeholder }
-import ./plural { Category, Count, Rule, assigns }
-import ./visibility { is_legible }
+import ./plural { Rule }
+import ./validity { has_right_placeholders, is_valid, mentions, passes_both, same_placeholders }
 
 pub data Problem { locale: Text, fault: Fault }
 
@@ -17,75 +18,7 @@ pub type Fault =
   | malformed(reason: Text, line: Int?)
   | placeholder(placeholder_check.Fault, line: Int?)
 
-// What "valid" means. The source is one of the locales, so it has to pass too.
-pub spec fn is_valid(catalog: Catalog, key: Str) -> Bool {
-  source = catalog.locales[0].forms(key)
-  is_plural = any form in source { form.category is not none }
-  every locale in catalog.locales {
-    has_right_forms(locale.forms(key), locale.rule, is_plural) and every form in locale.forms(key) {
-      every original in source { matches(form, original) }
-    }
-  }
-}
-
-spec fn matches(form: Form, original: Form) -> Bool {
-  form.placeholders is :found(used)
-    and original.placeholders is :found(declared)
-    and agree(used, declared)
-}
-
-// Whatever the count, a reader of a valid message is shown some text. That text drops no value
-// that the source shows, and asks for none that the app doesn't supply.
-pub proof fn every_reader_is_served(
-  catalog: Catalog,
-  key: Str,
-  locale: Locale,
-  count: Count,
-  category: Category,
-) {
-  require is_valid(catalog, key), catalog.locales.has(locale)
-  require assigns(locale.rule.clauses, count, category)
-  claim any form in locale.forms(key) {
-    (form.category is none or form.category == category) and is_legible(form.text)
-  }
-
-  claim every form in locale.forms(key) {
-    every original in catalog.locales[0].forms(key) {
-      every placeholder: Placeholder {
-        mentions(form, placeholder) == mentions(original, placeholder)
-      }
-    }
-  }
-
-  // Validity covers this locale, and forms that match have the very same placeholders.
-  spec forms = locale.forms(key)
-  spec source = catalog.locales[0].forms(key)
-  prove has_right_forms(forms, locale.rule, any form in source { form.category is not none })
-  prove every form in forms {
-    every original in source {
-      every placeholder: Placeholder {
-        mentions(form, placeholder) == mentions(original, placeholder)
-      }
-    }
-  } by {
-    matching_mentions_the_same(form, original)
-  }
-}
-
-proof fn matching_mentions_the_same(form: Form, original: Form) {
-  require matches(form, original)
-  claim every placeholder: Placeholder {
-    mentions(form, placeholder) == mentions(original, placeholder)
-  }
-}
-
 pub data Finding { key: Text, problems: List<Problem> }
-
-// There's one finding for each message that isn't valid, in order, and it gives a reason.
-pub spec fn are_findings(found: [Finding], catalog: Catalog) -> Bool {
-  found.map(finding => finding.key) == catalog.keys().filter(key => not is_valid(catalog, key))
-    and every finding in found { not finding.problems.is_empty() }
-}
 
 // Lists every message that isn't valid, and no other.
 pub fn findings(catalog: Catalog) -> List<Finding> {
@@ -115,37 +48,6 @@ pub fn findings(catalog: Catalog) -> List<Finding> {
   found
 }
 
-spec fn tells(found: [Problem], name: Str, change: Change) -> Bool {
-  any problem in found {
-    problem.locale == name and problem.fault is :form(fault) and asks_for(fault, change)
-  }
-}
-
-// A locale that lacks the whole message is only told that.
-spec fn should_make(change: Change, locale: Locale, key: Str, source: [Form]) -> Bool {
-  (any form in source { form.category is not none })
-    and locale.forms(key).size > 0
-    and is_needed(change, locale.forms(key), locale.rule)
-}
-
-spec fn blames_text(fault: Fault, form: Form) -> Bool {
-  fault is :malformed(_, line) | :placeholder(_, line) and line == form.line
-}
-
-// Each of the locale's texts has the declared placeholders, or else a problem names its line.
-spec fn has_blamed_texts(
-  found: [Problem],
-  locale: Locale,
-  key: Str,
-  declared: List<Placeholder>?,
-) -> Bool {
-  every form in locale.forms(key) {
-    fits(form, declared) or any problem in found {
-      problem.locale == locale.name and blames_text(problem.fault, form)
-    }
-  }
-}
-
 // Returns what's wrong with one of the catalog's messages, a locale at a time.
 pub fn problems(catalog: Catalog, key: Str) -> List<Problem> {
   require catalog.locales.any(locale => not locale.forms(key).is_empty())
@@ -171,7 +73,7 @@ pub fn problems(catalog: Catalog, key: Str) -> List<Problem> {
   var found = List<Problem>()
   for at, locale in catalog.locales {
     invariant found.is_empty() == every done in catalog.locales[..at] {
-      passes(done.forms(key), done.rule, is_plural, declared)
+      is_faultless(done.forms(key), done.rule, is_plural, declared)
     }
 
     invariant every name: Text, change: Change {
@@ -186,33 +88,21 @@ pub fn problems(catalog: Catalog, key: Str) -> List<Problem> {
     found.append(own.map(fault => Problem { locale: locale.name, fault }))
   }
 
-  proof passing_is_valid(catalog, key, is_plural, declared)
+  proof faultless_is_valid(catalog, key, is_plural, declared)
   found
-}
-
-// What a valid message has in each locale.
-pub spec fn passes_both(source: [Form], forms: [Form], rule: Rule) -> Bool {
-  has_right_forms(forms, rule, any form in source { form.category is not none })
-    and match_all(forms, source)
-}
-
-pub spec fn match_all(forms: [Form], source: [Form]) -> Bool {
-  every form in forms {
-    every original in source { matches(form, original) }
-  }
 }
 
 // Returns what would be wrong with these forms, in a locale that has this rule.
 pub fn faults_against(source: [Form], forms: [Form], rule: Rule) -> List<Fault> {
-  claim if source.size > 0 and (forms == source or match_all(source, source)) {
+  claim if source.size > 0 and (forms == source or has_right_placeholders(source, source)) {
     result.is_empty() == passes_both(source, forms, rule)
   }
 
   declared = declared_in(source)
   prove every form in source {
-    if match_all(source, source) { fits(form, declared) }
+    if has_right_placeholders(source, source) { uses_declared(form, declared) }
   } by {
-    matching_fits(form, source, declared)
+    same_uses_declared(form, source, declared)
   }
 
   faults(forms, rule, form_check.is_plural(source), declared)
@@ -247,38 +137,15 @@ fn declared_in(source: [Form]) -> List<Placeholder>? {
   all.keys()
 }
 
-spec fn is_union(declared: List<Placeholder>?, source: [Form]) -> Bool {
-  if declared is some(all) {
-    (every form in source { form.placeholders is :found(_) }) and every placeholder: Placeholder {
-      all.has(placeholder) == any form in source { mentions(form, placeholder) }
-    }
-  } else {
-    any form in source { form.placeholders is :malformed(_) }
-  }
-}
-
-spec fn mentions(form: Form, placeholder: Placeholder) -> Bool {
-  form.placeholders is :found(used) and used.has(placeholder)
-}
-
-spec fn passes(forms: [Form], rule: Rule, is_plural: Bool, declared: List<Placeholder>?) -> Bool {
-  has_right_forms(forms, rule, is_plural) and every form in forms { fits(form, declared) }
-}
-
-spec fn fits(form: Form, declared: List<Placeholder>?) -> Bool {
-  form.placeholders is :found(used)
-    and if declared is some(wanted) { agree(used, wanted) } else { true }
-}
-
 fn faults(forms: [Form], rule: Rule, is_plural: Bool, declared: List<Placeholder>?) -> List<Fault> {
-  claim result.is_empty() == passes(forms, rule, is_plural, declared)
+  claim result.is_empty() == is_faultless(forms, rule, is_plural, declared)
   claim every change: Change {
     (any fault in result { fault is :form(inner) and asks_for(inner, change) })
       == (is_plural and forms.size > 0 and is_needed(change, forms, rule))
   }
 
   claim every form in forms {
-    fits(form, declared) or any fault in result { blames_text(fault, form) }
+    uses_declared(form, declared) or any fault in result { blames_text(fault, form) }
   }
 
   if forms.is_empty() { return [:untranslated] }
@@ -288,7 +155,7 @@ fn faults(forms: [Form], rule: Rule, is_plural: Bool, declared: List<Placeholder
 }
 
 fn text_faults(form: Form, declared: List<Placeholder>?) -> List<Fault> {
-  claim result.is_empty() == fits(form, declared)
+  claim result.is_empty() == uses_declared(form, declared)
   claim every fault in result { blames_text(fault, form) }
 
   match form.placeholders {
@@ -300,9 +167,76 @@ fn text_faults(form: Form, declared: List<Placeholder>?) -> List<Fault> {
   }
 }
 
+// Terms for the claims above
+
+// There's one finding for each message that isn't valid, in order, and it gives a reason.
+pub spec fn are_findings(found: [Finding], catalog: Catalog) -> Bool {
+  found.map(finding => finding.key) == catalog.keys().filter(key => not is_valid(catalog, key))
+    and every finding in found { not finding.problems.is_empty() }
+}
+
+spec fn tells(found: [Problem], name: Str, change: Change) -> Bool {
+  any problem in found {
+    problem.locale == name and problem.fault is :form(fault) and asks_for(fault, change)
+  }
+}
+
+// A locale that lacks the whole message is only told that.
+spec fn should_make(change: Change, locale: Locale, key: Str, source: [Form]) -> Bool {
+  (any form in source { form.category is not none })
+    and locale.forms(key).size > 0
+    and is_needed(change, locale.forms(key), locale.rule)
+}
+
+spec fn blames_text(fault: Fault, form: Form) -> Bool {
+  fault is :malformed(_, line) | :placeholder(_, line) and line == form.line
+}
+
+// Each of the locale's texts has the declared placeholders, or else a problem names its line.
+spec fn has_blamed_texts(
+  found: [Problem],
+  locale: Locale,
+  key: Str,
+  declared: List<Placeholder>?,
+) -> Bool {
+  every form in locale.forms(key) {
+    uses_declared(form, declared) or any problem in found {
+      problem.locale == locale.name and blames_text(problem.fault, form)
+    }
+  }
+}
+
+spec fn is_union(declared: List<Placeholder>?, source: [Form]) -> Bool {
+  if declared is some(all) {
+    (every form in source { form.placeholders is :found(_) }) and every placeholder: Placeholder {
+      all.has(placeholder) == any form in source { mentions(form, placeholder) }
+    }
+  } else {
+    any form in source { form.placeholders is :malformed(_) }
+  }
+}
+
+// The code's way to `passes_both`, which compares each form with just one list of placeholders.
+spec fn is_faultless(
+  forms: [Form],
+  rule: Rule,
+  is_plural: Bool,
+  declared: List<Placeholder>?,
+) -> Bool {
+  has_right_forms(forms, rule, is_plural) and every form in forms { uses_declared(form, declared) }
+}
+
+// If the source is malformed, nothing is declared, and the form only has to be well formed.
+spec fn uses_declared(form: Form, declared: List<Placeholder>?) -> Bool {
+  form.placeholders is :found(used)
+    and if declared is some(wanted) { agree(used, wanted) } else { true }
+}
+
+// Lemmas
+
 // The code compares each form with the union of the source's forms. That comes to the same as
 // comparing it with each of them, since the source's own forms are compared too.
-proof fn passing_is_valid(
+proof fn faultless_is_valid(
   catalog: Catalog,
   key: Str,
   is_plural: Bool,
@@ -314,25 +248,30 @@ proof fn passing_is_valid(
   require is_plural == any form in source { form.category is not none }
 
   claim is_valid(catalog, key) == every locale in catalog.locales {
-    passes(locale.forms(key), locale.rule, is_plural, declared)
+    is_faultless(locale.forms(key), locale.rule, is_plural, declared)
   }
 
-  if every original in source { fits(original, declared) } {
+  if every original in source { uses_declared(original, declared) } {
     prove every locale in catalog.locales {
       every form in locale.forms(key) {
-        fits(form, declared) == every original in source { matches(form, original) }
+        uses_declared(form, declared)
+          == every original in source { same_placeholders(form, original) }
       }
     }
   } else {
     prove every form in source {
-      if every original in source { matches(form, original) } { fits(form, declared) }
+      if every original in source { same_placeholders(form, original) } {
+        uses_declared(form, declared)
+      }
     } by {
-      matching_fits(form, source, declared)
+      same_uses_declared(form, source, declared)
     }
   }
 }
 
-proof fn matching_fits(form: Form, source: [Form], declared: List<Placeholder>?) {
+proof fn same_uses_declared(form: Form, source: [Form], declared: List<Placeholder>?) {
   require source.size > 0, is_union(declared, source)
-  claim if every original in source { matches(form, original) } { fits(form, declared) }
+  claim if every original in source { same_placeholders(form, original) } {
+    uses_declared(form, declared)
+  }
 }

@@ -13,6 +13,7 @@ import ./folder
 import ./merge
 import ./report
 import ./translations
+import ./validity
 import ./worksheet
 
 // Checks the plural forms and placeholders in a folder of LOCALE.messages files.
@@ -54,7 +55,7 @@ claim never uses Terminal.set_input_mode except [terminal.prompt, screen_io.Scre
 
 // What `check` owes the translator, once it has read this catalog.
 spec fn is_truthful(code: u8, printed: [u8]?, catalog: Catalog) -> Bool {
-  is_all_valid = every key in catalog.keys() { check.is_valid(catalog, key) }
+  is_all_valid = every key in catalog.keys() { validity.is_valid(catalog, key) }
   code == (if is_all_valid { 0 } else { 1 })
     and printed is some(text)
     and text == report.check_results(catalog, check.findings(catalog)).bytes

@@ -1,11 +1,12 @@
 // Puts problems, refusals and summaries into words. `check`, `browse` and a worksheet's comments
 // all use the same line for a problem.
 import ./catalogs { Catalog }
-import ./check { Finding, Problem, are_findings, is_valid }
+import ./check { Finding, Problem, are_findings }
 import ./form_check
 import ./placeholder_check
 import ./safe_text { marked }
 import ./text_file { place }
+import ./validity { is_valid }
 import ./verdicts { Judged, Refusal }
 
 // How a truthful summary ends.

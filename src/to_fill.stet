@@ -1,11 +1,11 @@
 // The lines that a worksheet gives a translator to fill, and the texts that they start with.
-import ./check
 import ./form_check { can_produce }
 import ./forms { Form }
 import ./placeholders
 import ./plural { Category }
 import ./safe_text { acts_on_terminal }
 import ./translations { Translation }
+import ./validity
 import ./visibility { is_legible }
 
 // The form is the only one of its kind, and its text isn't empty and is safe to print.
@@ -74,7 +74,7 @@ proof fn same_texts_pass(translation: Translation, key: Str, printed: [Form]) {
       }
     }
 
-    prove check.match_all(printed, translation.source.forms(key))
+    prove validity.has_right_placeholders(printed, translation.source.forms(key))
     prove every form in printed { is_legible(form.text) }
   }
 

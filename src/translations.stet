@@ -1,9 +1,10 @@
 // One locale beside its source, and how far along each of its messages is.
 import ./catalogs { Catalog }
-import ./check { Fault, passes_both }
+import ./check { Fault }
 import ./failures { BadInput }
 import ./forms { Form }
 import ./locales { Locale }
+import ./validity { passes_both }
 
 pub data Translation { source: read Locale, locale: read Locale }
 

@@ -1,11 +1,12 @@
 // Lays out what the prompt shows: a message, a list of matches, and the locales' rules. A
 // worksheet's comments show a form and a rule in the same way.
 import ./catalogs { Catalog }
-import ./check { is_valid }
+import ./check
 import ./forms { Form }
 import ./plural { Category, Rule }
 import ./report
 import ./safe_text { aligned, readable }
+import ./validity { is_valid }
 
 // The last line tells the translator that the message is valid.
 pub spec fn calls_valid(shown: [u8]) -> Bool { shown.ends_with("\nValid in every locale.\n") }
