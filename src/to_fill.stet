@@ -114,6 +114,7 @@ fn categories_to_fill(translation: Translation, key: Str) -> List<Category?> {
 fn carried_over(present: [Form], category: Category?) -> Text {
   claim starts_right(category, result, present)
 
-  [only] = present.filter(form => form.category == category) else return ""
+  only = present.first_where(form => form.category == category) else return ""
+  if present.count(form => form.category == category) > 1 { return "" }
   if is_legible(only.text) and not acts_on_terminal(only.text) { only.text } else { "" }
 }

@@ -19,6 +19,6 @@ pub spec fn hides_nothing(name: Str) -> Bool {
 pub fn hidden_in(name: Str) -> Text? {
   claim (result is none) == hides_nothing(name)
 
-  hidden = try name.char_list().first_where(c => is_invisible(c))
+  hidden = try name.chars.first_where(c => is_invisible(c))
   "U+{Int(hidden).hex(4).upper_ascii()}"
 }
