@@ -50,6 +50,8 @@ pub fn parse(name: Str, contents: [u8]) -> Locale fails BadFile {
   reading = message_syntax.read(text_file.lines(contents))
   var mistakes = take reading.mistakes
   for at, extra in reading.rule_lines {
+    invariant if at > 1 { not mistakes.is_empty() }
+
     if at > 0 {
       mistakes.push(Mistake { line: extra.line, reason: "the file already has a @plural line" })
     }
@@ -68,7 +70,10 @@ fn find_rule(name: Str, rule_lines: [RuleLine]) -> Rule fails Mistake {
     }
   }
 
-  reason = "no plural rule is built in for {name}; add a line such as \"@plural one: n = 1\""
-  built_in = known_rules.for_locale(name) else fail Mistake { line: none, reason }
+  built_in = known_rules.for_locale(name) else {
+    reason = "no plural rule is built in for {name}; add a line such as \"@plural one: n = 1\""
+    fail Mistake { line: none, reason }
+  }
+
   rule_syntax.parse(built_in) catch e { panic("a built-in rule is wrong: {e.reason}") }
 }
