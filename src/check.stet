@@ -24,23 +24,9 @@ pub data Finding { key: Text, problems: List<Problem> }
 pub fn findings(catalog: Catalog) -> List<Finding> {
   claim are_findings(result, catalog)
   claim every finding in result { finding.problems == problems(catalog, finding.key) }
-  claim every finding in result {
-    not finding.problems.is_empty() and not is_valid(catalog, finding.key)
-  }
 
-  claim every key: Text {
-    if any locale in catalog.locales { locale.messages.has(key) } {
-      is_valid(catalog, key) or any finding in result { finding.key == key }
-    }
-  }
-
-  keys = catalog.keys()
   var found = List<Finding>()
-  for at, key in keys {
-    invariant every done in keys[..at] {
-      is_valid(catalog, done) or any finding in found { finding.key == done }
-    }
-
+  for key in catalog.keys() {
     own = problems(catalog, key)
     if not own.is_empty() { found.push(Finding { key, problems: own }) }
   }

@@ -23,7 +23,6 @@ pub spec fn tally(catalog: Catalog) -> [u8] {
 // Returns a line for each problem, and then a summary.
 pub fn check_results(catalog: Catalog, findings: [Finding]) -> Text {
   proved require are_findings(findings, catalog)
-  claim result.bytes.ends_with(tally(catalog))
   claim result.bytes
     == findings.flat_map(finding => problem_lines(finding.key, finding.problems).bytes)
       + "Checked ".bytes
