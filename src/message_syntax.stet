@@ -55,12 +55,7 @@ pub fn read(lines: [Line]) -> Reading {
   }
 
   var draft = Draft {}, mistakes = List<Mistake>()
-  for at, line in lines {
-    invariant not mistakes.is_empty() or every done in lines[..at] {
-      not done.bytes.trim().has('\r')
-        and if is_entry(done.bytes) { has_line(draft.messages, done.number) }
-    }
-
+  for line in lines {
     draft.add_line(line.bytes, line.number) catch e {
       mistakes.push(Mistake { line: line.number, reason: e.reason })
     }

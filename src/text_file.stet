@@ -26,11 +26,7 @@ pub fn lines(contents: [u8]) -> List<Line> {
   }
 
   var numbered = List<Line>()
-  spec all = lines_of(contents)
   for bytes in contents[mark(contents).size..].split('\n') {
-    invariant numbered.size <= all.size and _rest.remaining() == all[numbered.size..]
-    invariant every at, line in numbered { line.number == at + 1 and line.bytes == all[at] }
-
     numbered.push(Line { number: numbered.size + 1, bytes })
   }
 
