@@ -93,6 +93,6 @@ fn respond(edit current: Session, path: Path, typed: Str) {
 
   claim io.write_stdout called or io.print_error called
 
-  _ = failures.or_explain(() => current.refresh(folder.read_files(path))) else return
+  if failures.or_explain(() => current.refresh(folder.read_files(path))) is none { return }
   io.write_stdout(current.answer(typed))
 }

@@ -67,8 +67,7 @@ pub fn problem_line(key: Str, problem: Problem) -> Text {
   spec file_name = catalogs.file_name(problem.locale)
   claim ends_in_problem(result.bytes)
 
-  // A merge knows the comments that `todo` printed by this. Otherwise no sheet would be out of
-  // date.
+  // A merge looks for this start in a sheet's comments, so without it none would be out of date.
   claim if marked(file_name) == file_name { result.starts_with(problem_start(problem.locale)) }
 
   (number, words) = describe(problem.fault)
